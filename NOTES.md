@@ -1,0 +1,16 @@
+# Notes
+## Open questions about the spec
+- **Does a dot with no links fire?** It always holds "one counter for each of its links", so a stray dot would keep every game going forever. Here it never fires, and keeps its counters.
+- **What is a link from a dot to itself?** Here it's one link. It asks for one counter, which comes straight back. Some books count it twice.
+- **Is a position a repeat if counters were added in between?** Here it isn't, even if the drains have swallowed as many as were added. So a repeat always means that the game goes on forever.
+
+## What must always hold
+1. A dot fires only when it holds at least one counter for each of its links, and then it sends one along each. A drain never fires.
+2. No counter appears or vanishes. Each one that was put down is on a dot, or was swallowed by a drain.
+3. If a game settles, every legal firing order gives the same final piles and the same firing counts.
+4. We're never told that a game goes on forever when it could settle, or that it settles when it can't.
+5. Undo puts everything back as it was, and a move that's refused changes nothing.
+
+## Other rules
+- Two links between the same dots count as two, and each carries a counter.
+- Counters that are put on a drain are swallowed at once. Naming a drain twice is the same as naming it once.
