@@ -1,0 +1,63 @@
+// The drawing: dots, the links between them, and which dots are drains.
+import ./rules { link_count, links_between }
+
+// A line between two dots, which carries counters both ways. Dots are numbered from 0.
+pub data Link { a: Int, b: Int }
+
+// Why a drawing or some counters weren't accepted.
+pub type BadInput =
+  // This number isn't one of the dots.
+  | no_such_dot(Int)
+
+pub type Network {
+  pub readonly links: List<Link>,
+  pub readonly is_drain: List<Bool>,
+  // For each dot, the far end of each of its links.
+  pub readonly neighbors: List<List<Size>>,
+}
+  claim @is_drain.size == @neighbors.size
+  claim every link in @links {
+    0 <= link.a < @neighbors.size and 0 <= link.b < @neighbors.size
+  }
+  claim lists_neighbors(@links, @neighbors)
+
+pub spec fn lists_neighbors(links: [Link], neighbors: [List<Size>]) -> Bool {
+  every dot in 0..neighbors.size {
+    neighbors[dot].size == link_count(links, dot)
+      and (every other in neighbors[dot] { other < neighbors.size })
+      and (every other in 0..neighbors.size {
+        neighbors[dot].count(each => each == other) == links_between(links, dot, other)
+      })
+  }
+}
+
+pub fn Network.new(dot_count: Size, links: [Link], drains: [Int]) -> Network fails BadInput {
+  claim succeeds
+    == ((every link in links { 0 <= link.a < dot_count and 0 <= link.b < dot_count })
+      and (every drain in drains { 0 <= drain < dot_count }))
+  claim if succeeds { result.size() == dot_count and result.links == links }
+  claim if succeeds {
+    every dot in 0..dot_count { result.is_drain[dot] == drains.has(dot) }
+  }
+
+  var neighbors = List.filled(dot_count, List<Size>())
+  for at, link in links {
+    invariant neighbors.size == dot_count and lists_neighbors(links[..at], neighbors)
+
+    if not 0 <= link.a < dot_count { fail :no_such_dot(link.a) }
+    if not 0 <= link.b < dot_count { fail :no_such_dot(link.b) }
+    neighbors[link.a].push(link.b)
+    if link.a != link.b { neighbors[link.b].push(link.a) }
+  }
+
+  var is_drain = List.filled(dot_count, false)
+  for drain in drains {
+    if not 0 <= drain < dot_count { fail :no_such_dot(drain) }
+    is_drain[drain] = true
+  }
+
+  Network { links, is_drain, neighbors }
+}
+
+// Returns the number of dots, including drains.
+pub fn Network.size(self) -> Size { @neighbors.size }
