@@ -8,6 +8,10 @@ pub data Link { a: Int, b: Int }
 pub type BadInput =
   // This number isn't one of the dots.
   | no_such_dot(Int)
+  // A number of counters was below zero.
+  | negative_count(Int)
+  // The game's counters, with those that were swallowed, would add up to more than 2^63 - 1.
+  | too_many_counters
 
 pub type Network {
   pub readonly links: List<Link>,

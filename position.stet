@@ -1,0 +1,110 @@
+// The counters on a network. This is the only module that can move them.
+import ./lemmas
+import ./network { BadInput, Network }
+import ./rules { link_count, links_between, may_fire, pile_after }
+
+// Why a dot can't fire.
+pub type Refusal =
+  // The number isn't one of the dots.
+  | no_such_dot
+  // Drains never fire.
+  | drain
+  // A dot with no links has nobody to give to.
+  | no_links
+  // The dot needs this many more counters.
+  | short_by(Int)
+
+pub type Position {
+  pub readonly network: Frozen<Network>,
+  // The counters that were put on each dot by hand.
+  pub readonly placed: ProofOnly<List<Int>>,
+  // The counters on each dot. A drain's pile is what it has swallowed.
+  pub readonly piles: List<Int>,
+  // How often each dot has fired.
+  pub readonly firings: List<Int>,
+}
+  claim @piles.size == @network.size()
+    and @firings.size == @piles.size
+    and @placed.size == @piles.size
+  claim every pile in @piles { pile >= 0 }
+  claim every count in @firings { count >= 0 }
+  // No counter appears or vanishes, and each got where it is by crossing links.
+  claim @piles.sum() == @placed.sum() <= Int.max_value()
+  claim every dot in 0..@piles.size {
+    @piles[dot] == pile_after(@network.links, @placed, @firings, dot)
+  }
+  // A drain has never fired.
+  claim every dot in 0..@piles.size {
+    if @network.is_drain[dot] { @firings[dot] == 0 }
+  }
+
+pub fn Position.new(take network: Frozen<Network>, piles: [Int]) -> Position fails BadInput {
+  proved require piles.size == network.size()
+  claim succeeds == ((every pile in piles { pile >= 0 }) and piles.sum() <= Int.max_value())
+  claim if succeeds {
+    identical(result.network, network) and result.piles == piles and result.placed == piles
+  }
+
+  claim if succeeds {
+    every count in result.firings { count == 0 }
+  }
+
+  if piles.first_where(pile => pile < 0) is some(pile) { fail :negative_count(pile) }
+  var total = 0
+  for at, pile in piles {
+    invariant total == piles[..at].sum()
+
+    total = total.checked_add(pile) else fail :too_many_counters
+  }
+
+  Position { network, placed: proof_only(piles), piles, firings: List.filled(piles.size, 0) }
+}
+
+// Returns why a dot can't fire, or none if it can.
+pub fn Position.refusal(self, dot: Int) -> Refusal? {
+  claim (result is none) == (0 <= dot < @piles.size and may_fire(@network, dot, @piles[dot]))
+  claim if result is some(:short_by(count)) {
+    @piles[dot] + count == link_count(@network.links, dot)
+  }
+
+  if not 0 <= dot < @piles.size { return :no_such_dot }
+  if @network.is_drain[dot] { return :drain }
+  needed = @network.neighbors[dot].size
+  if needed == 0 { return :no_links }
+  if @piles[dot] < needed { :short_by(needed - @piles[dot]) } else { none }
+}
+
+// Fires a dot one or more times in a row. Each caller has to prove that it has the counters.
+pub fn Position.fire(edit self, dot: Size, times: Int = 1) {
+  proved require dot < @piles.size and may_fire(@network, dot, @piles[dot])
+  proved require times >= 1 and @piles[dot] >= times * link_count(@network.links, dot)
+  claim identical(@network, old @network) and @placed == old @placed
+  claim @firings == (old @firings).with_item_at(dot, old @firings[dot] + times)
+  claim every other in 0..@piles.size {
+    @piles[other]
+      == old @piles[other]
+        + times * links_between(@network.links, dot, other)
+        - (if other == dot { times * link_count(@network.links, dot) } else { 0 })
+  }
+
+  neighbors = @network.neighbors[dot]
+  @piles[dot] -= times * neighbors.size
+  spec lifted = @piles
+  for at, neighbor in neighbors {
+    invariant @piles.size == lifted.size and @piles.sum() == lifted.sum() + times * at
+    invariant every other in 0..@piles.size {
+      @piles[other] == lifted[other] + times * neighbors[..at].count(each => each == other)
+    }
+
+    invariant every pile in @piles { pile >= 0 }
+
+    @piles[neighbor] += times
+  }
+
+  @firings[dot] += times
+  prove every other in 0..@piles.size {
+    @piles[other] == pile_after(@network.links, @placed, @firings, other)
+  } by {
+    lemmas.firing_moves_counters(@network.links, old @firings, dot, times, other)
+  }
+}
