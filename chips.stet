@@ -1,1 +1,70 @@
 // Plays chip-firing games for a C program, which keeps the drawing and the mouse.
+
+// A panic would end the C program, so every index and sum has to be proved safe.
+must only panic explicitly
+
+import ./network { BadInput, Link, Network }
+import ./position { Position, Refusal }
+import ./rules { item, link_count, links_between, may_fire }
+
+// A game in progress. Dots are numbered from 0, and a list of numbers has one for each dot.
+pub type Game { now: Position }
+
+// Begins a game with one dot for each of `piles`. `drains` names the dots that swallow counters.
+export fn Game.new(piles: [Int], links: [Link], drains: [Int]) -> Game fails BadInput {
+  claim succeeds
+    == ((every link in links { 0 <= link.a < piles.size and 0 <= link.b < piles.size })
+      and (every drain in drains { 0 <= drain < piles.size })
+      and (every pile in piles { pile >= 0 })
+      and piles.sum() <= Int.max_value())
+  claim if succeeds {
+    result.piles() == piles
+      and (every count in result.firings() { count == 0 })
+      and result.now.network.links == links
+      and (every dot in 0..piles.size { result.now.network.is_drain[dot] == drains.has(dot) })
+  }
+
+  Game { now: Position(Frozen.of(Network(piles.size, links, drains)), piles) }
+}
+
+// Returns the counters on each dot. A drain's pile is what it has swallowed.
+export fn Game.piles(self) -> [Int] { @now.piles }
+
+// Returns how often each dot has fired since the game began.
+export fn Game.firings(self) -> [Int] { @now.firings }
+
+// Puts more counters on a dot, and fires nothing.
+export fn Game.add(edit self, dot: Int, count: Int) fails BadInput {
+  claim succeeds
+    == (0 <= dot < @piles().size and 0 <= count <= Int.max_value() - old @piles().sum())
+  claim if succeeds {
+    @piles() == (old @piles()).with_item_at(dot, old @piles()[dot] + count)
+  }
+
+  claim if fails { identical(self, old self) }
+  claim @firings() == old @firings()
+
+  @now.add(dot, count)
+}
+
+// Fires one dot, which sends a counter along each of its links.
+export fn Game.fire(edit self, dot: Int) fails Refusal {
+  spec links = (old @now).network.links
+
+  claim succeeds == may_fire(@now.network, dot, item(old @piles(), dot))
+  claim if succeeds {
+    @firings() == (old @firings()).with_item_at(dot, old @firings()[dot] + 1)
+      and every other in 0..@piles().size {
+        @piles()[other]
+          == old @piles()[other]
+            + links_between(links, dot, other)
+            - (if other == dot { link_count(links, dot) } else { 0 })
+      }
+  }
+
+  claim if fails { identical(self, old self) }
+  claim @piles().sum() == old @piles().sum()
+
+  if @now.refusal(dot) is some(refusal) { fail refusal }
+  @now.fire(dot)
+}

@@ -22,14 +22,16 @@ pub type Position {
   pub readonly piles: List<Int>,
   // How often each dot has fired.
   pub readonly firings: List<Int>,
+  total: Int,
 }
   claim @piles.size == @network.size()
     and @firings.size == @piles.size
     and @placed.size == @piles.size
   claim every pile in @piles { pile >= 0 }
+  claim every count in @placed { count >= 0 }
   claim every count in @firings { count >= 0 }
   // No counter appears or vanishes, and each got where it is by crossing links.
-  claim @piles.sum() == @placed.sum() <= Int.max_value()
+  claim @piles.sum() == @total and @placed.sum() == @total
   claim every dot in 0..@piles.size {
     @piles[dot] == pile_after(@network.links, @placed, @firings, dot)
   }
@@ -57,7 +59,7 @@ pub fn Position.new(take network: Frozen<Network>, piles: [Int]) -> Position fai
     total = total.checked_add(pile) else fail :too_many_counters
   }
 
-  Position { network, placed: proof_only(piles), piles, firings: List.filled(piles.size, 0) }
+  Position { network, placed: proof_only(piles), piles, firings: List.filled(piles.size, 0), total }
 }
 
 // Returns why a dot can't fire, or none if it can.
@@ -101,10 +103,27 @@ pub fn Position.fire(edit self, dot: Size, times: Int = 1) {
     @piles[neighbor] += times
   }
 
-  @firings[dot] += times
+  @firings[dot] = @firings[dot].checked_add(times) else panic("a dot fires fewer than 2^63 times")
   prove every other in 0..@piles.size {
     @piles[other] == pile_after(@network.links, @placed, @firings, other)
   } by {
     lemmas.firing_moves_counters(@network.links, old @firings, dot, times, other)
   }
+}
+
+// Puts more counters on a dot. A drain swallows them at once.
+pub fn Position.add(edit self, dot: Int, count: Int) fails BadInput {
+  claim succeeds == (0 <= dot < @piles.size and 0 <= count <= Int.max_value() - old @piles.sum())
+  claim if succeeds {
+    @piles == (old @piles).with_item_at(dot, old @piles[dot] + count)
+  }
+
+  claim if fails { identical(self, old self) }
+  claim identical(@network, old @network) and @firings == old @firings
+
+  if not 0 <= dot < @piles.size { fail :no_such_dot(dot) }
+  if count < 0 { fail :negative_count(count) }
+  @total = @total.checked_add(count) else fail :too_many_counters
+  @piles[dot] += count
+  @placed = proof_only(@placed.with_item_at(dot, @placed[dot] + count))
 }

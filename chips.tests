@@ -1,0 +1,21 @@
+import ./drawings { path }
+
+test "a child puts counters on a dot until it can fire" {
+  var game = Game([0, 1, 0], path(3), [2])
+  expect game.fire(1) fails Refusal.short_by(1)
+  game.add(1, 1)
+  game.fire(1)
+  expect game.piles() == [1, 0, 1] and game.firings() == [0, 1, 0]
+  expect game.fire(2) fails Refusal.drain
+}
+
+test "counters that can't be added change nothing" {
+  var game = Game([1, 0], path(2), [])
+  expect game.add(2, 1) fails BadInput.no_such_dot(2)
+  expect game.add(-1, 1) fails BadInput.no_such_dot(-1)
+  expect game.add(0, -1) fails BadInput.negative_count(-1)
+  expect game.add(1, Int.max_value()) fails BadInput.too_many_counters
+  expect game.piles() == [1, 0]
+  game.add(1, Int.max_value() - 1)
+  expect game.piles() == [1, Int.max_value() - 1]
+}

@@ -1,0 +1,67 @@
+// Calls each export from C, and frees all that it returns.
+#include <stdio.h>
+#include <stdlib.h>
+#include <string.h>
+#include "chips.h"
+
+#define EXPECT(condition)                                                    \
+  do {                                                                       \
+    if (!(condition)) {                                                      \
+      fprintf(stderr, "%s:%d: failed: %s\n", __FILE__, __LINE__, #condition); \
+      exit(1);                                                               \
+    }                                                                        \
+  } while (0)
+
+#define INTS(...) \
+  ((chips_IntSlice){(int64_t[]){__VA_ARGS__}, sizeof((int64_t[]){__VA_ARGS__}) / sizeof(int64_t)})
+
+// Compares a slice or a list with the numbers that follow it.
+#define HOLDS(list, ...) are_equal((chips_IntSlice){(list).data, (list).size}, INTS(__VA_ARGS__))
+
+static bool are_equal(chips_IntSlice a, chips_IntSlice b) {
+  return a.size == b.size && memcmp(a.data, b.data, a.size * sizeof(int64_t)) == 0;
+}
+
+static const chips_IntSlice no_drains = {0};
+static const chips_LinkSlice triangle = {
+  (const chips_Link[]){{.a = 0, .b = 1}, {.a = 1, .b = 2}, {.a = 2, .b = 0}}, 3};
+
+static chips_Game triangle_game(chips_IntSlice piles, chips_IntSlice drains) {
+  chips_GameOrBadInput made = chips_Game_new(piles, triangle, drains);
+  EXPECT(made.kind == chips_GameOrBadInput_ok);
+  return made.ok;
+}
+
+static void test_bad_input(void) {
+  chips_GameOrBadInput made = chips_Game_new(INTS(0, 0), triangle, no_drains);
+  EXPECT(made.kind == chips_GameOrBadInput_failed);
+  EXPECT(made.failed.kind == chips_BadInput_no_such_dot && made.failed.no_such_dot == 2);
+
+  chips_Game game = triangle_game(INTS(1, 0, 0), no_drains);
+  chips_NothingOrBadInput added = chips_Game_add(&game, 1, INT64_MAX);
+  EXPECT(added.kind == chips_NothingOrBadInput_failed);
+  EXPECT(added.failed.kind == chips_BadInput_too_many_counters);
+
+  chips_NothingOrRefusal fired = chips_Game_fire(&game, INT64_MIN);
+  EXPECT(fired.kind == chips_NothingOrRefusal_failed);
+  EXPECT(fired.failed.kind == chips_Refusal_no_such_dot);
+  chips_drop_Game(&game);
+}
+
+static void test_firing(void) {
+  chips_Game game = triangle_game(INTS(1, 0, 0), INTS(2));
+  chips_NothingOrRefusal fired = chips_Game_fire(&game, 0);
+  EXPECT(fired.kind == chips_NothingOrRefusal_failed);
+  EXPECT(fired.failed.kind == chips_Refusal_short_by && fired.failed.short_by == 1);
+
+  EXPECT(chips_Game_add(&game, 0, 2).kind == chips_NothingOrBadInput_ok);
+  EXPECT(chips_Game_fire(&game, 0).kind == chips_NothingOrRefusal_ok);
+  EXPECT(HOLDS(chips_Game_piles(&game), 1, 1, 1));
+  EXPECT(HOLDS(chips_Game_firings(&game), 1, 0, 0));
+  chips_drop_Game(&game);
+}
+
+int main(void) {
+  test_bad_input();
+  test_firing();
+}
