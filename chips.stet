@@ -33,6 +33,13 @@ export fn Game.piles(self) -> [Int] { @now.piles }
 // Returns how often each dot has fired since the game began.
 export fn Game.firings(self) -> [Int] { @now.firings }
 
+// Returns whether no dot can fire.
+export fn Game.is_settled(self) -> Bool {
+  claim result == every dot, pile in @piles() { not may_fire(@now.network, dot, pile) }
+
+  @now.is_settled()
+}
+
 // Puts more counters on a dot, and fires nothing.
 export fn Game.add(edit self, dot: Int, count: Int) fails BadInput {
   claim succeeds
@@ -63,7 +70,7 @@ export fn Game.fire(edit self, dot: Int) fails Refusal {
   }
 
   claim if fails { identical(self, old self) }
-  claim @piles().sum() == old @piles().sum()
+  claim @piles().sum() == old @piles().sum() and @now.has_same_start(old @now)
 
   if @now.refusal(dot) is some(refusal) { fail refusal }
   @now.fire(dot)

@@ -19,3 +19,13 @@ test "counters that can't be added change nothing" {
   game.add(1, Int.max_value() - 1)
   expect game.piles() == [1, Int.max_value() - 1]
 }
+
+test "every order settles a game in the same way" {
+  var game = Game([0, 3, 2, 3, 0], path(5), [0, 4])
+  while not game.is_settled() {
+    ready = [1, 2, 3].filter(dot => game.piles()[dot] >= 2)
+    game.fire(ready[each(0..ready.size)])
+  }
+
+  expect game.piles() == [3, 1, 0, 1, 3] and game.firings() == [0, 3, 4, 3, 0]
+}

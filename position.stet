@@ -1,7 +1,7 @@
 // The counters on a network. This is the only module that can move them.
 import ./lemmas
 import ./network { BadInput, Network }
-import ./rules { link_count, links_between, may_fire, pile_after }
+import ./rules { is_unavoidable, link_count, links_between, may_fire, pile_after, settles }
 
 // Why a dot can't fire.
 pub type Refusal =
@@ -35,6 +35,8 @@ pub type Position {
   claim every dot in 0..@piles.size {
     @piles[dot] == pile_after(@network.links, @placed, @firings, dot)
   }
+  // Nothing has fired that some other order could have left out.
+  claim is_unavoidable(@network, @placed, @firings)
   // A drain has never fired.
   claim every dot in 0..@piles.size {
     if @network.is_drain[dot] { @firings[dot] == 0 }
@@ -76,11 +78,27 @@ pub fn Position.refusal(self, dot: Int) -> Refusal? {
   if @piles[dot] < needed { :short_by(needed - @piles[dot]) } else { none }
 }
 
+// Returns whether no dot can fire.
+pub fn Position.is_settled(self) -> Bool {
+  claim result == settles(@network, @placed, @firings)
+
+  for dot in 0..@piles.size {
+    if @refusal(dot) is none { return false }
+  }
+
+  true
+}
+
+// Returns whether two positions were played from the same counters on the same network.
+pub spec fn Position.has_same_start(self, other: Position) -> Bool {
+  identical(@network, other.network) and @placed == other.placed
+}
+
 // Fires a dot one or more times in a row. Each caller has to prove that it has the counters.
 pub fn Position.fire(edit self, dot: Size, times: Int = 1) {
   proved require dot < @piles.size and may_fire(@network, dot, @piles[dot])
   proved require times >= 1 and @piles[dot] >= times * link_count(@network.links, dot)
-  claim identical(@network, old @network) and @placed == old @placed
+  claim @has_same_start(old self)
   claim @firings == (old @firings).with_item_at(dot, old @firings[dot] + times)
   claim every other in 0..@piles.size {
     @piles[other]
@@ -89,6 +107,7 @@ pub fn Position.fire(edit self, dot: Size, times: Int = 1) {
         - (if other == dot { times * link_count(@network.links, dot) } else { 0 })
   }
 
+  proof lemmas.legal_firing_is_unavoidable(@network, @placed, @firings, dot, times)
   neighbors = @network.neighbors[dot]
   @piles[dot] -= times * neighbors.size
   spec lifted = @piles
@@ -126,4 +145,5 @@ pub fn Position.add(edit self, dot: Int, count: Int) fails BadInput {
   @total = @total.checked_add(count) else fail :too_many_counters
   @piles[dot] += count
   @placed = proof_only(@placed.with_item_at(dot, @placed[dot] + count))
+  proof lemmas.adding_keeps_unavoidable(@network, old @placed, @placed, @firings)
 }

@@ -38,3 +38,24 @@ pub spec fn may_fire(network: Network, dot: Int, pile: Int) -> Bool {
     and not network.is_drain[dot]
     and pile >= link_count(network.links, dot) > 0
 }
+
+// Returns whether firing each dot this often leaves no dot that can fire. The counts of any order
+// that settles the game pass this test, though not all that pass come from a legal order.
+pub spec fn settles(network: Network, placed: [Int], firings: [Int]) -> Bool {
+  firings.size == network.is_drain.size and every dot in 0..firings.size {
+    firings[dot] >= 0
+      and not may_fire(network, dot, pile_after(network.links, placed, firings, dot))
+  }
+}
+
+// Returns whether every way to settle the game fires each dot at least this often. Legal play
+// keeps this true, which is known as the least action principle.
+pub spec fn is_unavoidable(network: Network, placed: [Int], firings: [Int]) -> Bool {
+  every final: [Int] {
+    if settles(network, placed, final) { is_at_most(firings, final) }
+  }
+}
+
+pub spec fn is_at_most(fewer: [Int], more: [Int]) -> Bool {
+  fewer.size == more.size and every dot in 0..fewer.size { fewer[dot] <= more[dot] }
+}

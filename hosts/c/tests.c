@@ -55,7 +55,9 @@ static void test_firing(void) {
   EXPECT(fired.failed.kind == chips_Refusal_short_by && fired.failed.short_by == 1);
 
   EXPECT(chips_Game_add(&game, 0, 2).kind == chips_NothingOrBadInput_ok);
+  EXPECT(!chips_Game_is_settled(&game));
   EXPECT(chips_Game_fire(&game, 0).kind == chips_NothingOrRefusal_ok);
+  EXPECT(chips_Game_is_settled(&game));
   EXPECT(HOLDS(chips_Game_piles(&game), 1, 1, 1));
   EXPECT(HOLDS(chips_Game_firings(&game), 1, 0, 0));
   chips_drop_Game(&game);
