@@ -14,3 +14,4 @@
 ## Other rules
 - Two links between the same dots count as two, and each carries a counter.
 - Counters that are put on a drain are swallowed at once. Naming a drain twice is the same as naming it once.
+- Undo takes back one call that added counters or fired something. A call that did neither isn't a move. There's no redo.

@@ -8,7 +8,11 @@ import ./position { Position, Refusal }
 import ./rules { item, link_count, links_between, may_fire }
 
 // A game in progress. Dots are numbered from 0, and a list of numbers has one for each dot.
-pub type Game { now: Position }
+pub type Game {
+  now: Position,
+  // The position before each move, oldest first.
+  past: List<Position> = [],
+}
 
 // Begins a game with one dot for each of `piles`. `drains` names the dots that swallow counters.
 export fn Game.new(piles: [Int], links: [Link], drains: [Int]) -> Game fails BadInput {
@@ -19,6 +23,7 @@ export fn Game.new(piles: [Int], links: [Link], drains: [Int]) -> Game fails Bad
       and piles.sum() <= Int.max_value())
   claim if succeeds {
     result.piles() == piles
+      and result.move_count() == 0
       and (every count in result.firings() { count == 0 })
       and result.now.network.links == links
       and (every dot in 0..piles.size { result.now.network.is_drain[dot] == drains.has(dot) })
@@ -32,6 +37,9 @@ export fn Game.piles(self) -> [Int] { @now.piles }
 
 // Returns how often each dot has fired since the game began.
 export fn Game.firings(self) -> [Int] { @now.firings }
+
+// Returns how many moves can be undone. A move is a call that added counters or fired something.
+export fn Game.move_count(self) -> Int { @past.size }
 
 // Returns whether no dot can fire.
 export fn Game.is_settled(self) -> Bool {
@@ -48,10 +56,16 @@ export fn Game.add(edit self, dot: Int, count: Int) fails BadInput {
     @piles() == (old @piles()).with_item_at(dot, old @piles()[dot] + count)
   }
 
-  claim if fails { identical(self, old self) }
   claim @firings() == old @firings()
+  claim if succeeds and count > 0 {
+    @is_one_move_after(old self)
+  } else {
+    identical(self, old self)
+  }
 
-  @now.add(dot, count)
+  var next = @now
+  next.add(dot, count)
+  if count > 0 { @move_to(next) }
 }
 
 // Fires one dot, which sends a counter along each of its links.
@@ -69,9 +83,26 @@ export fn Game.fire(edit self, dot: Int) fails Refusal {
       }
   }
 
-  claim if fails { identical(self, old self) }
+  claim if succeeds { @is_one_move_after(old self) } else { identical(self, old self) }
   claim @piles().sum() == old @piles().sum() and @now.has_same_start(old @now)
 
   if @now.refusal(dot) is some(refusal) { fail refusal }
-  @now.fire(dot)
+  var next = @now
+  next.fire(dot)
+  @move_to(next)
+}
+
+// Takes back the last move. Returns false if there's none.
+export fn Game.undo(edit self) -> Bool {
+  claim result == (old @move_count() > 0)
+  claim if result { (old self).is_one_move_after(self) } else { identical(self, old self) }
+
+  @now = @past.pop() else return false
+  true
+}
+
+fn Game.move_to(edit self, take next: Position) { @past.push(replace(edit @now, next)) }
+
+pub spec fn Game.is_one_move_after(self, before: Game) -> Bool {
+  identical(@past, before.past + [before.now])
 }

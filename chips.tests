@@ -29,3 +29,16 @@ test "every order settles a game in the same way" {
 
   expect game.piles() == [3, 1, 0, 1, 3] and game.firings() == [0, 3, 4, 3, 0]
 }
+
+test "undo takes back moves one at a time, and skips calls that did nothing" {
+  var game = Game([0, 1, 0], path(3), [2])
+  game.add(1, 1)
+  game.add(1, 0)
+  game.fire(1)
+  expect game.fire(1) fails Refusal.short_by(2)
+  expect game.move_count() == 2
+
+  expect game.undo() and game.piles() == [0, 2, 0] and game.firings() == [0, 0, 0]
+  expect game.undo() and game.piles() == [0, 1, 0]
+  expect not game.undo() and game.piles() == [0, 1, 0]
+}

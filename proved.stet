@@ -1,4 +1,5 @@
 // Laws about more than one game or call. This file is only here for its proofs.
+import ./chips { Game }
 import ./position { Position }
 import ./rules { is_at_most }
 
@@ -11,4 +12,12 @@ pub proof fn order_does_not_matter(settled: Position, other: Position) {
   claim if other.is_settled() {
     other.piles == settled.piles and other.firings == settled.firings
   }
+}
+
+// Each move claims that it leaves the game one move after where it was. Undo then restores all of
+// that earlier game, including what can be undone next.
+pub fn undo_a_move(edit game: Game, before: Game) {
+  claim if (old game).is_one_move_after(before) { identical(game, before) }
+
+  _ = game.undo()
 }

@@ -63,7 +63,17 @@ static void test_firing(void) {
   chips_drop_Game(&game);
 }
 
+static void test_undo(void) {
+  chips_Game game = triangle_game(INTS(2, 0, 0), no_drains);
+  EXPECT(chips_Game_fire(&game, 0).kind == chips_NothingOrRefusal_ok);
+  EXPECT(chips_Game_move_count(&game) == 1);
+  EXPECT(chips_Game_undo(&game) && !chips_Game_undo(&game));
+  EXPECT(HOLDS(chips_Game_piles(&game), 2, 0, 0));
+  chips_drop_Game(&game);
+}
+
 int main(void) {
   test_bad_input();
   test_firing();
+  test_undo();
 }
