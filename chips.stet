@@ -41,6 +41,13 @@ export fn Game.firings(self) -> [Int] { @now.firings }
 // Returns how many moves can be undone. A move is a call that added counters or fired something.
 export fn Game.move_count(self) -> Int { @past.size }
 
+// Returns the dots that can fire, in increasing order.
+export fn Game.ready_dots(self) -> List<Int> {
+  claim @now.are_ready_dots(result)
+
+  @now.ready_dots()
+}
+
 // Returns whether no dot can fire.
 export fn Game.is_settled(self) -> Bool {
   claim result == every dot, pile in @piles() { not may_fire(@now.network, dot, pile) }
@@ -90,6 +97,18 @@ export fn Game.fire(edit self, dot: Int) fails Refusal {
   var next = @now
   next.fire(dot)
   @move_to(next)
+}
+
+// Fires all the dots that are ready, once each, and returns them in increasing order.
+export fn Game.fire_wave(edit self) -> List<Int> {
+  claim (old @now).are_ready_dots(result) and @now.is_one_wave_after(old @now)
+  claim if result.is_empty() { identical(self, old self) } else { @is_one_move_after(old self) }
+  claim @piles().sum() == old @piles().sum()
+
+  var next = @now
+  wave = next.fire_wave()
+  if not wave.is_empty() { @move_to(next) }
+  wave
 }
 
 // Takes back the last move. Returns false if there's none.

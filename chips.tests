@@ -1,4 +1,5 @@
 import ./drawings { path }
+import ./model { Sketch, SmallDot, SmallPile, Table }
 
 test "a child puts counters on a dot until it can fire" {
   var game = Game([0, 1, 0], path(3), [2])
@@ -41,4 +42,47 @@ test "undo takes back moves one at a time, and skips calls that did nothing" {
   expect game.undo() and game.piles() == [0, 2, 0] and game.firings() == [0, 0, 0]
   expect game.undo() and game.piles() == [0, 1, 0]
   expect not game.undo() and game.piles() == [0, 1, 0]
+}
+
+test "a wave fires each dot that was ready before it, just once" {
+  var game = Game([5, 1, 0], path(3), [])
+  expect game.fire_wave() == [0] and game.piles() == [4, 2, 0]
+  expect game.ready_dots() == [0, 1]
+  expect game.fire_wave() == [0, 1] and game.piles() == [4, 1, 1]
+  expect game.undo() and game.piles() == [4, 2, 0]
+}
+
+test "a wave in a settled game isn't a move" {
+  var game = Game(List.filled(each(0..3), 7), [], [])
+  expect game.is_settled() and game.fire_wave() == [] and game.move_count() == 0
+}
+
+type Step = add(SmallDot, SmallPile) | fire(SmallDot) | wave | undo
+
+test "a game agrees with counters on a table" (sketch: Sketch, steps: List<Step>) {
+  var game = sketch.game(), table = sketch.table(), earlier = List<Table>()
+  for step in steps {
+    before = table
+    match step {
+      :add(dot, count) => {
+        game.add(dot, count)
+        table.piles[dot] += count
+      }
+      :fire(dot) if table.can_fire(dot) => {
+        game.fire(dot)
+        table.fire(dot)
+      }
+      :fire(dot) => expect game.fire(dot) fails _
+      :wave => expect game.fire_wave() == table.fire_wave()
+      :undo => {
+        expect game.undo() == not earlier.is_empty()
+        if earlier.pop() is some(restored) { table = restored }
+      }
+    }
+
+    if step is not :undo and table != before { earlier.push(before) }
+    expect game.piles() == table.piles and game.firings() == table.firings
+    expect game.ready_dots() == table.ready() and game.is_settled() == table.ready().is_empty()
+    expect game.move_count() == earlier.size
+  }
 }

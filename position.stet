@@ -1,7 +1,7 @@
 // The counters on a network. This is the only module that can move them.
 import ./lemmas
 import ./network { BadInput, Network }
-import ./rules { is_unavoidable, link_count, links_between, may_fire, pile_after, settles }
+import ./rules { is_unavoidable, item, link_count, links_between, may_fire, pile_after, settles }
 
 // Why a dot can't fire.
 pub type Refusal =
@@ -66,7 +66,7 @@ pub fn Position.new(take network: Frozen<Network>, piles: [Int]) -> Position fai
 
 // Returns why a dot can't fire, or none if it can.
 pub fn Position.refusal(self, dot: Int) -> Refusal? {
-  claim (result is none) == (0 <= dot < @piles.size and may_fire(@network, dot, @piles[dot]))
+  claim (result is none) == @is_ready(dot)
   claim if result is some(:short_by(count)) {
     @piles[dot] + count == link_count(@network.links, dot)
   }
@@ -76,6 +76,41 @@ pub fn Position.refusal(self, dot: Int) -> Refusal? {
   needed = @network.neighbors[dot].size
   if needed == 0 { return :no_links }
   if @piles[dot] < needed { :short_by(needed - @piles[dot]) } else { none }
+}
+
+pub spec fn Position.is_ready(self, dot: Int) -> Bool {
+  0 <= dot < @piles.size and may_fire(@network, dot, @piles[dot])
+}
+
+pub fn Position.ready_dots(self) -> List<Int> {
+  claim @are_ready_dots(result)
+
+  var ready = List<Int>()
+  for dot in 0..@piles.size {
+    invariant is_increasing(ready) and every each in ready { each < dot and @is_ready(each) }
+    invariant every other in 0..dot {
+      if @is_ready(other) { ready.has(other) }
+    }
+
+    if @refusal(dot) is none { ready.push(dot) }
+  }
+
+  ready
+}
+
+// Returns whether a list has just the dots that can fire, in increasing order.
+pub spec fn Position.are_ready_dots(self, dots: [Int]) -> Bool {
+  is_increasing(dots)
+    and (every dot in dots { @is_ready(dot) })
+    and (every dot in 0..@piles.size {
+      if @is_ready(dot) { dots.has(dot) }
+    })
+}
+
+spec fn is_increasing(dots: [Int]) -> Bool {
+  every later in 0..dots.size {
+    every earlier in 0..later { dots[earlier] < dots[later] }
+  }
 }
 
 // Returns whether no dot can fire.
@@ -96,7 +131,7 @@ pub spec fn Position.has_same_start(self, other: Position) -> Bool {
 
 // Fires a dot one or more times in a row. Each caller has to prove that it has the counters.
 pub fn Position.fire(edit self, dot: Size, times: Int = 1) {
-  proved require dot < @piles.size and may_fire(@network, dot, @piles[dot])
+  proved require @is_ready(dot)
   proved require times >= 1 and @piles[dot] >= times * link_count(@network.links, dot)
   claim @has_same_start(old self)
   claim @firings == (old @firings).with_item_at(dot, old @firings[dot] + times)
@@ -127,6 +162,32 @@ pub fn Position.fire(edit self, dot: Size, times: Int = 1) {
     @piles[other] == pile_after(@network.links, @placed, @firings, other)
   } by {
     lemmas.firing_moves_counters(@network.links, old @firings, dot, times, other)
+  }
+}
+
+// Fires each dot that's ready now, once, and returns those dots. Firing them in turn is the same as
+// firing them together, since a dot never takes counters from another.
+pub fn Position.fire_wave(edit self) -> List<Int> {
+  claim (old self).are_ready_dots(result)
+  claim @is_one_wave_after(old self)
+
+  wave = @ready_dots()
+  for at, dot in wave {
+    invariant @has_same_start(old self)
+    invariant every later in at..wave.size { @is_ready(wave[later]) }
+    invariant every other in 0..@firings.size {
+      @firings[other] == old @firings[other] + Int(wave[..at].has(other))
+    }
+
+    @fire(dot)
+  }
+
+  wave
+}
+
+pub spec fn Position.is_one_wave_after(self, before: Position) -> Bool {
+  @has_same_start(before) and every dot in 0..@firings.size {
+    @firings[dot] == item(before.firings, dot) + Int(before.is_ready(dot))
   }
 }
 

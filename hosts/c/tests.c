@@ -72,8 +72,20 @@ static void test_undo(void) {
   chips_drop_Game(&game);
 }
 
+static void test_wave(void) {
+  chips_Game game = triangle_game(INTS(2, 1, 2), no_drains);
+  chips_IntList ready = chips_Game_ready_dots(&game);
+  chips_IntList fired = chips_Game_fire_wave(&game);
+  EXPECT(HOLDS(ready, 0, 2) && HOLDS(fired, 0, 2));
+  EXPECT(HOLDS(chips_Game_piles(&game), 1, 3, 1));
+  chips_drop_IntList(&ready);
+  chips_drop_IntList(&fired);
+  chips_drop_Game(&game);
+}
+
 int main(void) {
   test_bad_input();
   test_firing();
   test_undo();
+  test_wave();
 }
