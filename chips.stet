@@ -13,6 +13,15 @@ pub type Game {
   // The position before each move, oldest first.
   past: List<Position> = [],
 }
+  claim every earlier in @past { is_later(@now, earlier) }
+  claim every j in 0..@past.size {
+    every i in 0..j { is_later(@past[j], @past[i]) }
+  }
+
+// Each move adds counters or else fires something, so a game never stands still.
+spec fn is_later(later: Position, earlier: Position) -> Bool {
+  later.piles.sum() > earlier.piles.sum() or later.has_fired_since(earlier)
+}
 
 // Begins a game with one dot for each of `piles`. `drains` names the dots that swallow counters.
 export fn Game.new(piles: [Int], links: [Link], drains: [Int]) -> Game fails BadInput {
@@ -53,6 +62,23 @@ export fn Game.is_settled(self) -> Bool {
   claim result == every dot, pile in @piles() { not may_fire(@now.network, dot, pile) }
 
   @now.is_settled()
+}
+
+// Returns how many moves ago the piles were last as they are now, or none if they're new. A game
+// that has repeated a position never settles, in any order.
+export fn Game.repeats(self) -> Int? {
+  claim (result is none) == every earlier in @past { earlier.piles != @piles() }
+  claim if result is some(moves) {
+    1 <= moves <= @past.size
+      and @past[@past.size - moves].piles == @piles()
+      and every at in @past.size - moves + 1..@past.size { @past[at].piles != @piles() }
+  }
+
+  claim if result is not none { @now.is_endless() }
+
+  at = try @past.find_last_where(earlier => earlier.piles == @now.piles)
+  proof position.repeat_is_endless(@past[at], @now)
+  @past.size - at
 }
 
 // Puts more counters on a dot, and fires nothing.
@@ -120,7 +146,11 @@ export fn Game.undo(edit self) -> Bool {
   true
 }
 
-fn Game.move_to(edit self, take next: Position) { @past.push(replace(edit @now, next)) }
+fn Game.move_to(edit self, take next: Position) {
+  proved require is_later(next, @now)
+
+  @past.push(replace(edit @now, next))
+}
 
 pub spec fn Game.is_one_move_after(self, before: Game) -> Bool {
   identical(@past, before.past + [before.now])

@@ -57,6 +57,27 @@ test "a wave in a settled game isn't a move" {
   expect game.is_settled() and game.fire_wave() == [] and game.move_count() == 0
 }
 
+test "a counter that goes back and forth repeats a position" {
+  var game = Game([1, 0], path(2), [])
+  game.fire(0)
+  expect game.repeats() is none
+  game.fire(1)
+  expect game.repeats() == 2
+  game.fire(0)
+  game.fire(1)
+  expect game.repeats() == 2
+  game.add(0, 1)
+  expect game.repeats() is none
+  expect game.undo() and game.repeats() == 2
+}
+
+test "a position isn't a repeat if a drain has swallowed something since" {
+  var game = Game([0, 0], path(2), [1])
+  game.add(0, 1)
+  game.fire(0)
+  expect game.piles() == [0, 1] and game.repeats() is none
+}
+
 type Step = add(SmallDot, SmallPile) | fire(SmallDot) | wave | undo
 
 test "a game agrees with counters on a table" (sketch: Sketch, steps: List<Step>) {
@@ -84,5 +105,7 @@ test "a game agrees with counters on a table" (sketch: Sketch, steps: List<Step>
     expect game.piles() == table.piles and game.firings() == table.firings
     expect game.ready_dots() == table.ready() and game.is_settled() == table.ready().is_empty()
     expect game.move_count() == earlier.size
+    expect game.repeats()
+      == earlier.reversed().find_where(was => was.piles == table.piles).map(at => at + 1)
   }
 }

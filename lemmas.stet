@@ -1,7 +1,8 @@
 // Facts about the rules, which the proofs of the code rely on.
 import ./network { Link, Network }
 import ./rules {
-  gain, is_at_most, is_unavoidable, link_count, links_between, may_fire, pile_after, settles,
+  gain, is_at_most, is_round_trip, is_unavoidable, item, link_count, links_between, may_fire,
+  never_settles, pile_after, settles,
 }
 
 // Firing a dot takes a counter from it for each link, and gives that to the link's far end.
@@ -72,5 +73,70 @@ pub proof fn adding_keeps_unavoidable(
 
   prove every final: [Int] {
     if settles(network, more, final) { settles(network, placed, final) }
+  }
+}
+
+pub spec fn minus(more: [Int], fewer: [Int]) -> [Int] {
+  require more.size == fewer.size
+
+  claim result.size == more.size
+    and every dot in 0..more.size { result[dot] == more[dot] - fewer[dot] }
+
+  range_list(0, more.size).map(dot => more[dot] - fewer[dot])
+}
+
+pub proof fn gains_subtract(links: [Link], more: [Int], fewer: [Int], dot: Int) {
+  require more.size == fewer.size
+
+  claim links.sum(link => gain(link, minus(more, fewer), dot))
+    == links.sum(link => gain(link, more, dot)) - links.sum(link => gain(link, fewer, dot))
+}
+
+// If legal play has made a round trip, the game never settles. Any way to settle it would have to
+// make that trip, and yet would settle it just as well without.
+pub proof fn round_trip_never_settles(
+  network: Network,
+  placed: [Int],
+  firings: [Int],
+  trip: [Int],
+  dot: Int,
+) {
+  require is_unavoidable(network, placed, firings), is_at_most(trip, firings)
+  require is_round_trip(network.links, trip), 0 <= dot < trip.size, trip[dot] > 0
+  require every count in trip { count >= 0 }
+
+  claim never_settles(network, placed)
+
+  prove every final: [Int] { not settles(network, placed, final) } by {
+    shorten(network, placed, firings, trip, dot, final)
+  }
+}
+
+// This is the descent behind `round_trip_never_settles`, which takes the trip out again and again.
+proof fn shorten(
+  network: Network,
+  placed: [Int],
+  firings: [Int],
+  trip: [Int],
+  dot: Int,
+  final: [Int],
+) {
+  require is_unavoidable(network, placed, firings), is_at_most(trip, firings)
+  require is_round_trip(network.links, trip), 0 <= dot < trip.size, trip[dot] > 0
+  require every count in trip { count >= 0 }
+  decreases max(item(final, dot), 0)
+
+  claim not settles(network, placed, final)
+
+  if settles(network, placed, final) {
+    shorter = minus(final, trip)
+    prove every other in 0..final.size {
+      pile_after(network.links, placed, shorter, other)
+        == pile_after(network.links, placed, final, other)
+    } by {
+      gains_subtract(network.links, final, trip, other)
+    }
+
+    shorten(network, placed, firings, trip, dot, shorter)
   }
 }

@@ -1,7 +1,10 @@
 // The counters on a network. This is the only module that can move them.
 import ./lemmas
 import ./network { BadInput, Network }
-import ./rules { is_unavoidable, item, link_count, links_between, may_fire, pile_after, settles }
+import ./rules {
+  gain, is_at_most, is_unavoidable, item, link_count, links_between, may_fire, never_settles,
+  pile_after, settles,
+}
 
 // Why a dot can't fire.
 pub type Refusal =
@@ -170,6 +173,7 @@ pub fn Position.fire(edit self, dot: Size, times: Int = 1) {
 pub fn Position.fire_wave(edit self) -> List<Int> {
   claim (old self).are_ready_dots(result)
   claim @is_one_wave_after(old self)
+  claim result.is_empty() or @has_fired_since(old self)
 
   wave = @ready_dots()
   for at, dot in wave {
@@ -207,4 +211,28 @@ pub fn Position.add(edit self, dot: Int, count: Int) fails BadInput {
   @piles[dot] += count
   @placed = proof_only(@placed.with_item_at(dot, @placed[dot] + count))
   proof lemmas.adding_keeps_unavoidable(@network, old @placed, @placed, @firings)
+}
+
+// Returns whether legal firings, at least one, lead from `earlier` to this position.
+pub spec fn Position.has_fired_since(self, earlier: Position) -> Bool {
+  @has_same_start(earlier) and is_at_most(earlier.firings, @firings) and earlier.firings != @firings
+}
+
+// Returns whether no order can settle the game from here.
+pub spec fn Position.is_endless(self) -> Bool { never_settles(@network, @placed) }
+
+pub proof fn repeat_is_endless(earlier: Position, later: Position) {
+  require later.has_fired_since(earlier), later.piles == earlier.piles
+
+  claim later.is_endless()
+
+  trip = lemmas.minus(later.firings, earlier.firings)
+  links = later.network.links
+  prove every dot in 0..trip.size { links.sum(link => gain(link, trip, dot)) == 0 } by {
+    lemmas.gains_subtract(links, later.firings, earlier.firings, dot)
+  }
+
+  if trip.find_where(count => count > 0) is some(dot) {
+    lemmas.round_trip_never_settles(later.network, later.placed, later.firings, trip, dot)
+  }
 }

@@ -59,3 +59,13 @@ pub spec fn is_unavoidable(network: Network, placed: [Int], firings: [Int]) -> B
 pub spec fn is_at_most(fewer: [Int], more: [Int]) -> Bool {
   fewer.size == more.size and every dot in 0..fewer.size { fewer[dot] <= more[dot] }
 }
+
+// Returns whether no order at all can settle the game.
+pub spec fn never_settles(network: Network, placed: [Int]) -> Bool {
+  every final: [Int] { not settles(network, placed, final) }
+}
+
+// Returns whether some firings, taken together, leave every pile as it was.
+pub spec fn is_round_trip(links: [Link], firings: [Int]) -> Bool {
+  every dot in 0..firings.size { links.sum(link => gain(link, firings, dot)) == 0 }
+}

@@ -83,9 +83,22 @@ static void test_wave(void) {
   chips_drop_Game(&game);
 }
 
+static void test_repeat(void) {
+  chips_Game game = triangle_game(INTS(2, 1, 0), no_drains);
+  for (int dot = 0; dot < 3; dot++) {
+    EXPECT(!chips_Game_repeats(&game).is_some);
+    EXPECT(chips_Game_fire(&game, dot).kind == chips_NothingOrRefusal_ok);
+  }
+
+  chips_IntOrNone moves_ago = chips_Game_repeats(&game);
+  EXPECT(moves_ago.is_some && moves_ago.value == 3);
+  chips_drop_Game(&game);
+}
+
 int main(void) {
   test_bad_input();
   test_firing();
   test_undo();
   test_wave();
+  test_repeat();
 }
