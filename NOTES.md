@@ -15,3 +15,4 @@
 - Two links between the same dots count as two, and each carries a counter.
 - Counters that are put on a drain are swallowed at once. Naming a drain twice is the same as naming it once.
 - Undo takes back one call that added counters or fired something. A call that did neither isn't a move. There's no redo.
+- A whole avalanche is one move. It looks for repeats among its own waves and its start, while `repeats` looks at the positions between moves.

@@ -3,6 +3,7 @@
 // A panic would end the C program, so every index and sum has to be proved safe.
 must only panic explicitly
 
+import ./avalanche { Avalanche }
 import ./network { BadInput, Link, Network }
 import ./position { Position, Refusal }
 import ./rules { item, link_count, links_between, may_fire }
@@ -135,6 +136,24 @@ export fn Game.fire_wave(edit self) -> List<Int> {
   wave = next.fire_wave()
   if not wave.is_empty() { @move_to(next) }
   wave
+}
+
+// Fires waves until the game settles, or the avalanche comes back to a position that it has been
+// in, or `max_waves` have been fired. All of that is one move.
+export fn Game.run_avalanche(edit self, max_waves: u64) -> Avalanche {
+  claim result.describes(old @now, @now, max_waves)
+  claim if result.waves.is_empty() {
+    identical(self, old self)
+  } else {
+    @is_one_move_after(old self)
+  }
+
+  claim @piles().sum() == old @piles().sum()
+
+  var next = @now
+  record = avalanche.run(edit next, max_waves)
+  if not record.waves.is_empty() { @move_to(next) }
+  record
 }
 
 // Takes back the last move. Returns false if there's none.

@@ -2,8 +2,8 @@
 import ./lemmas
 import ./network { BadInput, Network }
 import ./rules {
-  gain, is_at_most, is_unavoidable, item, link_count, links_between, may_fire, never_settles,
-  pile_after, settles,
+  gain, is_at_most, is_next_wave, is_unavoidable, item, link_count, links_between, may_fire,
+  never_settles, once_each, pile_after, settles,
 }
 
 // Why a dot can't fire.
@@ -172,7 +172,7 @@ pub fn Position.fire(edit self, dot: Size, times: Int = 1) {
 // firing them together, since a dot never takes counters from another.
 pub fn Position.fire_wave(edit self) -> List<Int> {
   claim (old self).are_ready_dots(result)
-  claim @is_one_wave_after(old self)
+  claim @is_one_wave_after(old self) and is_next_wave(@network, old @piles, result, @piles)
   claim result.is_empty() or @has_fired_since(old self)
 
   wave = @ready_dots()
@@ -184,6 +184,13 @@ pub fn Position.fire_wave(edit self) -> List<Int> {
     }
 
     @fire(dot)
+  }
+
+  prove lemmas.minus(@firings, old @firings) == once_each(wave, @piles.size)
+  prove every dot, pile in @piles {
+    pile == pile_after(@network.links, old @piles, lemmas.minus(@firings, old @firings), dot)
+  } by {
+    lemmas.gains_subtract(@network.links, @firings, old @firings, dot)
   }
 
   wave

@@ -69,3 +69,24 @@ pub spec fn never_settles(network: Network, placed: [Int]) -> Bool {
 pub spec fn is_round_trip(links: [Link], firings: [Int]) -> Bool {
   every dot in 0..firings.size { links.sum(link => gain(link, firings, dot)) == 0 }
 }
+
+// Returns whether `fired` has just the dots that are ready, and firing them turns `before` into
+// `after`.
+pub spec fn is_next_wave(network: Network, before: [Int], fired: [Int], after: [Int]) -> Bool {
+  after.size == before.size
+    and (every dot in fired { may_fire(network, dot, item(before, dot)) })
+    and (every dot, pile in before {
+      if may_fire(network, dot, pile) { fired.has(dot) }
+    })
+    and (every dot, pile in after {
+      pile == pile_after(network.links, before, once_each(fired, before.size), dot)
+    })
+}
+
+// Returns the firing counts for firing each of `dots` once.
+pub spec fn once_each(dots: [Int], dot_count: Int) -> [Int] {
+  claim result.size == max(dot_count, 0)
+    and every dot, count in result { count == Int(dots.has(dot)) }
+
+  range_list(0, dot_count).map(dot => Int(dots.has(dot)))
+}

@@ -95,10 +95,29 @@ static void test_repeat(void) {
   chips_drop_Game(&game);
 }
 
+static void test_avalanche(void) {
+  chips_Game game = triangle_game(INTS(2, 1, 0), INTS(2));
+  chips_Avalanche avalanche = chips_Game_run_avalanche(&game, 100);
+  chips_drop_Game(&game);  // An avalanche has its own copy of everything.
+
+  EXPECT(avalanche.ending.kind == chips_Ending_settled && avalanche.waves.size == 2);
+  EXPECT(HOLDS(avalanche.waves.data[0].fired, 0) && HOLDS(avalanche.waves.data[0].piles, 0, 2, 1));
+  EXPECT(HOLDS(avalanche.waves.data[1].fired, 1) && HOLDS(avalanche.waves.data[1].piles, 1, 0, 2));
+  EXPECT(HOLDS(avalanche.firings, 1, 1, 0));
+  chips_drop_Avalanche(&avalanche);
+
+  game = triangle_game(INTS(2, 1, 0), no_drains);
+  avalanche = chips_Game_run_avalanche(&game, UINT64_MAX);
+  EXPECT(avalanche.ending.kind == chips_Ending_repeats && avalanche.ending.repeats == 3);
+  chips_drop_Avalanche(&avalanche);
+  chips_drop_Game(&game);
+}
+
 int main(void) {
   test_bad_input();
   test_firing();
   test_undo();
   test_wave();
   test_repeat();
+  test_avalanche();
 }
