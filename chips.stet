@@ -4,6 +4,7 @@
 must only panic explicitly
 
 import ./avalanche { Avalanche }
+import ./forecast { Forecast, Overflow, is_beyond_counting }
 import ./network { BadInput, Link, Network }
 import ./position { Position, Refusal }
 import ./rules { item, link_count, links_between, may_fire }
@@ -80,6 +81,14 @@ export fn Game.repeats(self) -> Int? {
   at = try @past.find_last_where(earlier => earlier.piles == @now.piles)
   proof position.repeat_is_endless(@past[at], @now)
   @past.size - at
+}
+
+// Says whether the game will settle if no more counters are added, and if so, how. It makes no
+// move.
+export fn Game.forecast(self) -> Forecast fails Overflow {
+  claim if succeeds { result.is_true_of(@now) } else { is_beyond_counting(@now) }
+
+  forecast.of(@now)
 }
 
 // Puts more counters on a dot, and fires nothing.

@@ -65,3 +65,64 @@ pub fn Network.new(dot_count: Size, links: [Link], drains: [Int]) -> Network fai
 
 // Returns the number of dots, including drains.
 pub fn Network.size(self) -> Size { @neighbors.size }
+
+// Marks every dot that has a path to one that's already marked.
+pub fn Network.spread(self, take marks: List<Bool>) -> List<Bool> {
+  proved require marks.size == @size()
+  claim result.size == @size() and every dot in 0..@size() {
+    if old marks[dot] { result[dot] }
+  }
+
+  claim every link in @links { result[link.a] == result[link.b] }
+
+  var waiting = List<Size>()
+  for dot, is_marked in marks {
+    invariant every each in waiting { each < @size() }
+    invariant every each in 0..dot {
+      if marks[each] { waiting.has(each) }
+    }
+
+    if is_marked { waiting.push(dot) }
+  }
+
+  while waiting.pop() is some(dot) {
+    invariant marks.size == @size() and every each in 0..@size() {
+      if old marks[each] { marks[each] }
+    }
+
+    invariant every each in waiting { each < @size() }
+    invariant every each in 0..@size() { @is_spread_from(each, marks) or waiting.has(each) }
+
+    for at, neighbor in @neighbors[dot] {
+      invariant marks.size == @size() and every each in 0..@size() {
+        if old marks[each] { marks[each] }
+      }
+
+      invariant every each in waiting { each < @size() }
+      invariant every each in 0..@size() {
+        each == dot or @is_spread_from(each, marks) or waiting.has(each)
+      }
+
+      invariant every each in @neighbors[dot][..at] { marks[each] }
+
+      if not marks[neighbor] {
+        marks[neighbor] = true
+        waiting.push(neighbor)
+      }
+    }
+  }
+
+  prove every link in @links {
+    links_between(@links, link.a, link.b) > 0 and links_between(@links, link.b, link.a) > 0
+  }
+
+  prove every link in @links {
+    @neighbors[link.a].has(link.b) and @neighbors[link.b].has(link.a)
+  }
+
+  marks
+}
+
+spec fn Network.is_spread_from(self, dot: Int, marks: [Bool]) -> Bool {
+  not marks[dot] or every neighbor in @neighbors[dot] { marks[neighbor] }
+}

@@ -1,5 +1,6 @@
 // Laws about more than one game or call. This file is only here for its proofs.
 import ./chips { Game }
+import ./forecast { Forecast }
 import ./position { Position }
 import ./rules { is_at_most }
 
@@ -11,6 +12,18 @@ pub proof fn order_does_not_matter(settled: Position, other: Position) {
   claim is_at_most(other.firings, settled.firings)
   claim if other.is_settled() {
     other.piles == settled.piles and other.firings == settled.firings
+  }
+}
+
+// However a game is played on after a forecast, it does as the forecast said.
+pub proof fn forecast_comes_true(forecast: Forecast, start: Position, later: Position) {
+  require forecast.is_true_of(start), later.has_same_start(start)
+
+  claim match forecast {
+    :settles(outcome) => is_at_most(later.firings, outcome.firings)
+      and later.is_settled() == (later.firings == outcome.firings)
+      and (if later.is_settled() { later.piles == outcome.piles })
+    :forever => not later.is_settled()
   }
 }
 

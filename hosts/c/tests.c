@@ -113,6 +113,20 @@ static void test_avalanche(void) {
   chips_drop_Game(&game);
 }
 
+static void test_forecast(void) {
+  chips_Game game = triangle_game(INTS(2, 0, 0), no_drains);
+  chips_ForecastOrOverflow forecast = chips_Game_forecast(&game);
+  EXPECT(forecast.kind == chips_ForecastOrOverflow_ok && forecast.ok.kind == chips_Forecast_settles);
+  EXPECT(HOLDS(forecast.ok.settles.piles, 0, 1, 1) && HOLDS(forecast.ok.settles.firings, 1, 0, 0));
+  chips_drop_Forecast(&forecast.ok);
+
+  EXPECT(chips_Game_add(&game, 1, 1).kind == chips_NothingOrBadInput_ok);
+  forecast = chips_Game_forecast(&game);
+  EXPECT(forecast.kind == chips_ForecastOrOverflow_ok && forecast.ok.kind == chips_Forecast_forever);
+  chips_drop_Forecast(&forecast.ok);
+  chips_drop_Game(&game);
+}
+
 int main(void) {
   test_bad_input();
   test_firing();
@@ -120,4 +134,5 @@ int main(void) {
   test_wave();
   test_repeat();
   test_avalanche();
+  test_forecast();
 }

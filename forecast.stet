@@ -1,0 +1,92 @@
+// Finds out how a game ends without recording its waves, and without waiting for a repeat, which
+// can take longer than a lifetime on a drawing of a few hundred dots.
+import ./lemmas
+import ./position { Position }
+import ./rules { gain, is_unavoidable, pile_after, settles }
+
+// What a game's piles and firing counts will be once it has settled.
+pub data Outcome { piles: List<Int>, firings: List<Int> }
+
+pub type Forecast =
+  // Every order ends, and ends like this.
+  | settles(Outcome)
+  // No order ends.
+  | forever
+
+// Some dot would fire more than 2^63 - 1 times. It takes an astronomical number of counters.
+pub type Overflow = too_many_firings
+
+// Plays on until the game settles, or every dot in some connected piece has fired. One of those has
+// to happen, since a dot that fired forever would make all of its neighbors do so too.
+pub fn of(start: Position) -> Forecast fails Overflow {
+  claim if succeeds { result.is_true_of(start) } else { is_beyond_counting(start) }
+
+  var now = start, checked_when_unfired = -1
+  while not now.is_settled() {
+    invariant now.has_same_start(start)
+
+    // The answer can only change when a dot fires for the first time.
+    unfired = now.firings.count(count => count == 0)
+    if unfired != checked_when_unfired and has_whole_piece_fired(now) { return :forever }
+    checked_when_unfired = unfired
+    sweep(edit now)
+  }
+
+  :settles(Outcome { piles: now.piles, firings: now.firings })
+}
+
+// Fires each dot in turn as often as its pile allows, so that a huge pile is spread in few sweeps.
+fn sweep(edit now: Position) fails Overflow {
+  claim now.has_same_start(old now)
+  claim if fails { is_beyond_counting(now) }
+
+  for dot in 0..now.piles.size {
+    invariant now.has_same_start(old now)
+
+    if now.refusal(dot) is not none { continue }
+    times = now.piles[dot] / now.network.neighbors[dot].size
+    proof lemmas.legal_firing_is_unavoidable(now.network, now.placed, now.firings, dot, times)
+    if times > Int.max_value() - now.firings[dot] { fail :too_many_firings }
+    now.fire(dot, times)
+  }
+}
+
+// Returns whether some dot has no path to one that hasn't fired. Drains never fire, so that's a
+// piece with no drain, and one firing of each of its dots is a round trip. This is Tardos's test.
+fn has_whole_piece_fired(now: Position) -> Bool {
+  claim if result { now.is_endless() }
+
+  reaches_unfired = now.network.spread(now.firings.map(count => count == 0))
+  dot = reaches_unfired.find(false) else return false
+
+  spec trip = reaches_unfired.map(reaches => if reaches { 0 } else { 1 })
+  prove every other in 0..trip.size {
+    now.network.links.sum(link => gain(link, trip, other)) == 0
+  } by {
+    sum_bounds(now.network.links, link => gain(link, trip, other), 0, 0)
+  }
+
+  proof lemmas.round_trip_never_settles(now.network, now.placed, now.firings, trip, dot)
+  true
+}
+
+pub spec fn Forecast.is_true_of(self, start: Position) -> Bool {
+  match self {
+    :settles(outcome) => settles(start.network, start.placed, outcome.firings)
+      and is_unavoidable(start.network, start.placed, outcome.firings)
+      and outcome.piles.size == start.piles.size
+      and every dot, pile in outcome.piles {
+        pile == pile_after(start.network.links, start.placed, outcome.firings, dot)
+      }
+    :forever => start.is_endless()
+  }
+}
+
+// Returns whether the game can't settle before a firing count has outgrown an Int.
+pub spec fn is_beyond_counting(start: Position) -> Bool {
+  every final: [Int] {
+    if settles(start.network, start.placed, final) {
+      any count in final { count > Int.max_value() }
+    }
+  }
+}
