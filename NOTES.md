@@ -16,3 +16,4 @@
 - Counters that are put on a drain are swallowed at once. Naming a drain twice is the same as naming it once.
 - Undo takes back one call that added counters or fired something. A call that did neither isn't a move. There's no redo.
 - A whole avalanche is one move. It looks for repeats among its own waves and its start, while `repeats` looks at the positions between moves.
+- In a comparison, a child's mistake isn't an error. That order is played up to the mistake, and compared as it stands there.

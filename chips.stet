@@ -4,6 +4,7 @@
 must only panic explicitly
 
 import ./avalanche { Avalanche }
+import ./comparison { Comparison }
 import ./forecast { Forecast, Overflow, is_beyond_counting }
 import ./network { BadInput, Link, Network }
 import ./position { Position, Refusal }
@@ -89,6 +90,17 @@ export fn Game.forecast(self) -> Forecast fails Overflow {
   claim if succeeds { result.is_true_of(@now) } else { is_beyond_counting(@now) }
 
   forecast.of(@now)
+}
+
+// Plays two lists of dots to fire, each from the current position. It makes no move.
+export fn Game.compare(self, first: [Int], second: [Int]) -> Comparison {
+  claim result.first.describes(@now, first) and result.second.describes(@now, second)
+  claim result.is_fair()
+  claim if result.first.is_settled and result.second.is_settled {
+    result.first.piles == result.second.piles and result.first.firings == result.second.firings
+  }
+
+  comparison.of(@now, first, second)
 }
 
 // Puts more counters on a dot, and fires nothing.

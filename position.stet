@@ -67,6 +67,14 @@ pub fn Position.new(take network: Frozen<Network>, piles: [Int]) -> Position fai
   Position { network, placed: proof_only(piles), piles, firings: List.filled(piles.size, 0), total }
 }
 
+// Returns the same piles as the start of a new game, in which nothing has fired yet.
+pub fn Position.restarted(self) -> Position {
+  claim identical(result.network, @network) and result.piles == @piles and result.placed == @piles
+  claim every count in result.firings { count == 0 }
+
+  Position { ..self, placed: proof_only(@piles), firings: List.filled(@piles.size, 0) }
+}
+
 // Returns why a dot can't fire, or none if it can.
 pub fn Position.refusal(self, dot: Int) -> Refusal? {
   claim (result is none) == @is_ready(dot)

@@ -90,3 +90,21 @@ pub spec fn once_each(dots: [Int], dot_count: Int) -> [Int] {
 
   range_list(0, dot_count).map(dot => Int(dots.has(dot)))
 }
+
+// Returns how often each dot appears in an order.
+pub spec fn tally(order: [Int], dot_count: Int) -> [Int] {
+  claim result.size == max(dot_count, 0)
+    and every dot, count in result { count == order.count(each => each == dot) }
+
+  range_list(0, dot_count).map(dot => order.count(each => each == dot))
+}
+
+// Returns whether the dot at one step of an order can fire, once those before it have fired.
+pub spec fn is_legal_step(network: Network, start: [Int], order: [Int], step: Int) -> Bool {
+  0 <= step < order.size
+    and may_fire(
+      network,
+      order[step],
+      pile_after(network.links, start, tally(order[..step], start.size), order[step]),
+    )
+}

@@ -127,6 +127,17 @@ static void test_forecast(void) {
   chips_drop_Game(&game);
 }
 
+static void test_comparison(void) {
+  chips_Game game = triangle_game(INTS(2, 2, 0), INTS(2));
+  chips_Comparison comparison = chips_Game_compare(&game, INTS(0, 1), INTS(1, 0, 2));
+  EXPECT(comparison.agreement == chips_Agreement_settled_alike);
+  EXPECT(HOLDS(comparison.first.piles, 1, 1, 2) && HOLDS(comparison.second.firings, 1, 1, 0));
+  EXPECT(!comparison.first.mistake.is_some && comparison.second.mistake.is_some);
+  EXPECT(comparison.second.played == 2 && comparison.second.mistake.value.kind == chips_Refusal_drain);
+  chips_drop_Comparison(&comparison);
+  chips_drop_Game(&game);
+}
+
 int main(void) {
   test_bad_input();
   test_firing();
@@ -135,4 +146,5 @@ int main(void) {
   test_repeat();
   test_avalanche();
   test_forecast();
+  test_comparison();
 }
