@@ -1,5 +1,5 @@
 #!/bin/sh
-# Builds the library for C, and runs the C tests. It runs in the package's folder.
+# Builds the library for C, and runs the C tests and the demo. It runs in the package's folder.
 set -eu
 
 stet build --lib c chips.stet -o dist/c
@@ -10,3 +10,7 @@ compile() {
 
 compile -fsanitize=address,undefined -fno-sanitize-recover=all hosts/c/tests.c -o dist/tests
 dist/tests
+
+compile -fsanitize=address,undefined -fno-sanitize-recover=all hosts/c/demo.c -o dist/demo
+dist/demo > dist/demo.txt
+diff hosts/c/demo.txt dist/demo.txt
