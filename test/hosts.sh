@@ -4,13 +4,13 @@ set -eu
 
 stet build --lib c chips.stet -o dist/c
 
-compile() {
-  cc -O1 -Wall -Wextra -Werror -iquote dist/c "$@" dist/c/chips_rt.c dist/c/libchips.a -pthread
-}
+# The sanitizers catch a result that's freed twice, used too late or never freed.
+for program in tests large demo; do
+  cc -O1 -Wall -Wextra -Werror -fsanitize=address,undefined -fno-sanitize-recover=all \
+    -iquote dist/c "hosts/c/$program.c" dist/c/chips_rt.c dist/c/libchips.a -pthread -o "dist/$program"
+done
 
-compile -fsanitize=address,undefined -fno-sanitize-recover=all hosts/c/tests.c -o dist/tests
 dist/tests
-
-compile -fsanitize=address,undefined -fno-sanitize-recover=all hosts/c/demo.c -o dist/demo
+dist/large
 dist/demo > dist/demo.txt
 diff hosts/c/demo.txt dist/demo.txt

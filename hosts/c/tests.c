@@ -1,26 +1,6 @@
 // Calls each export from C, and frees all that it returns.
-#include <stdio.h>
-#include <stdlib.h>
-#include <string.h>
 #include "chips.h"
-
-#define EXPECT(condition)                                                    \
-  do {                                                                       \
-    if (!(condition)) {                                                      \
-      fprintf(stderr, "%s:%d: failed: %s\n", __FILE__, __LINE__, #condition); \
-      exit(1);                                                               \
-    }                                                                        \
-  } while (0)
-
-#define INTS(...) \
-  ((chips_IntSlice){(int64_t[]){__VA_ARGS__}, sizeof((int64_t[]){__VA_ARGS__}) / sizeof(int64_t)})
-
-// Compares a slice or a list with the numbers that follow it.
-#define HOLDS(list, ...) are_equal((chips_IntSlice){(list).data, (list).size}, INTS(__VA_ARGS__))
-
-static bool are_equal(chips_IntSlice a, chips_IntSlice b) {
-  return a.size == b.size && memcmp(a.data, b.data, a.size * sizeof(int64_t)) == 0;
-}
+#include "expect.h"
 
 static const chips_IntSlice no_drains = {0};
 static const chips_LinkSlice triangle = {

@@ -1,0 +1,26 @@
+// What the C tests share.
+#pragma once
+#include <stdio.h>
+#include <stdlib.h>
+#include <string.h>
+#include "chips.h"
+
+#define EXPECT(condition)                                                    \
+  do {                                                                       \
+    if (!(condition)) {                                                      \
+      fprintf(stderr, "%s:%d: false: %s\n", __FILE__, __LINE__, #condition); \
+      exit(1);                                                               \
+    }                                                                        \
+  } while (0)
+
+#define INTS(...) \
+  ((chips_IntSlice){(int64_t[]){__VA_ARGS__}, sizeof((int64_t[]){__VA_ARGS__}) / sizeof(int64_t)})
+
+#define SLICE(list) ((chips_IntSlice){(list).data, (list).size})
+
+// Compares a slice or a list with the numbers that follow it.
+#define HOLDS(list, ...) are_equal(SLICE(list), INTS(__VA_ARGS__))
+
+static bool are_equal(chips_IntSlice a, chips_IntSlice b) {
+  return a.size == b.size && memcmp(a.data, b.data, a.size * sizeof(int64_t)) == 0;
+}
