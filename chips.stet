@@ -44,10 +44,12 @@ export fn Game.new(piles: [Int], links: [Link], drains: [Int]) -> Game fails Bad
   Game { now: Position(Frozen.of(Network(piles.size, links, drains)), piles) }
 }
 
-// Returns the counters on each dot. A drain's pile is what it has swallowed.
+// Returns the counters on each dot. A drain's pile is what it has swallowed. The result is lent
+// until the next move or undo.
 export fn Game.piles(self) -> [Int] { @now.piles }
 
-// Returns how often each dot has fired since the game began.
+// Returns how often each dot has fired since the game began. The result is lent until the next move
+// or undo.
 export fn Game.firings(self) -> [Int] { @now.firings }
 
 // Returns how many moves can be undone. A move is a call that added counters or fired something.
@@ -111,7 +113,7 @@ export fn Game.add(edit self, dot: Int, count: Int) fails BadInput {
     @piles() == (old @piles()).with_item_at(dot, old @piles()[dot] + count)
   }
 
-  claim @firings() == old @firings()
+  claim @firings() == old @firings() and identical(@now.network, old @now.network)
   claim if succeeds and count > 0 {
     @is_one_move_after(old self)
   } else {
