@@ -56,7 +56,7 @@ These hold for every network and every sequence of calls.
 - **Firing.** A dot can fire exactly when it isn't a drain, has a link, and holds a counter for each of its links. It then sends one along each. A wave fires just the dots that were ready.
 - **Conservation.** No pile is negative, and the piles, with what the drains have swallowed, add up to what was put down.
 - **Order doesn't matter.** If one order settles a game, no legal order fires any dot more often, and each one that settles it has the same piles and firing counts.
-- **Endless means endless.** If the library reports a repeat or forecasts `forever`, no order settles the game. If it forecasts an outcome, every order ends there. `repeats` misses no position that the game has been in between moves.
+- **Endless means endless.** If the library reports a repeat or forecasts `forever`, no order settles the game. If it forecasts an outcome, every order ends there. `repeats` finds the latest match among all the positions that undo could go back to.
 - **Undo** restores the whole game as it was before the last move, and a move that's refused changes nothing.
 - **Reports are true.** An avalanche's waves follow from each other by the rules, and its counts and its ending match them. A comparison plays each order exactly as far as it's legal, and its piles, counts and agreement match that.
 - No index is out of range, and no sum overflows. That a dot's count in a game stays below 2^63 is checked on each firing.

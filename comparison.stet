@@ -54,8 +54,6 @@ fn play(edit now: Position, order: [Int]) -> Attempt {
   var played: Size = 0, mistake: Refusal? = none
   while played < order.size {
     invariant played <= order.size and mistake is none and now.has_same_start(old now)
-    invariant now.firings == tally(order[..played], now.piles.size)
-    invariant every step in 0..played { is_legal_step(now.network, now.placed, order, step) }
 
     mistake = now.refusal(order[played])
     if mistake is not none { break }

@@ -23,8 +23,6 @@ pub fn of(start: Position) -> Forecast fails Overflow {
 
   var now = start, checked_when_unfired = -1
   while not now.is_settled() {
-    invariant now.has_same_start(start)
-
     // The answer can only change when a dot fires for the first time.
     unfired = now.firings.count(count => count == 0)
     if unfired != checked_when_unfired and has_whole_piece_fired(now) { return :forever }
@@ -41,8 +39,6 @@ fn sweep(edit now: Position) fails Overflow {
   claim if fails { is_beyond_counting(now) }
 
   for dot in 0..now.piles.size {
-    invariant now.has_same_start(old now)
-
     if now.refusal(dot) is not none { continue }
     times = now.piles[dot] / now.network.neighbors[dot].size
     proof lemmas.legal_firing_is_unavoidable(now.network, now.placed, now.firings, dot, times)
@@ -60,11 +56,6 @@ fn has_whole_piece_fired(now: Position) -> Bool {
   dot = reaches_unfired.find(false) else return false
 
   spec trip = reaches_unfired.map(reaches => if reaches { 0 } else { 1 })
-  prove every other in 0..trip.size {
-    now.network.links.sum(link => gain(link, trip, other)) == 0
-  } by {
-    sum_bounds(now.network.links, link => gain(link, trip, other), 0, 0)
-  }
 
   proof lemmas.round_trip_never_settles(now.network, now.placed, now.firings, trip, dot)
   true

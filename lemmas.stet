@@ -60,7 +60,7 @@ pub proof fn legal_firing_is_unavoidable(
   }
 }
 
-// Whatever settles a game with more counters also settles it with fewer.
+// Adding counters never makes an earlier firing avoidable.
 pub proof fn adding_keeps_unavoidable(
   network: Network,
   placed: [Int],
@@ -71,6 +71,7 @@ pub proof fn adding_keeps_unavoidable(
 
   claim is_unavoidable(network, more, firings)
 
+  // Whatever settles a game with more counters also settles it with fewer.
   prove every final: [Int] {
     if settles(network, more, final) { settles(network, placed, final) }
   }

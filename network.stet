@@ -77,7 +77,6 @@ pub fn Network.spread(self, take marks: List<Bool>) -> List<Bool> {
 
   var waiting = List<Size>()
   for dot, is_marked in marks {
-    invariant every each in waiting { each < @size() }
     invariant every each in 0..dot {
       if marks[each] { waiting.has(each) }
     }
@@ -86,19 +85,9 @@ pub fn Network.spread(self, take marks: List<Bool>) -> List<Bool> {
   }
 
   while waiting.pop() is some(dot) {
-    invariant marks.size == @size() and every each in 0..@size() {
-      if old marks[each] { marks[each] }
-    }
-
-    invariant every each in waiting { each < @size() }
     invariant every each in 0..@size() { @is_spread_from(each, marks) or waiting.has(each) }
 
     for at, neighbor in @neighbors[dot] {
-      invariant marks.size == @size() and every each in 0..@size() {
-        if old marks[each] { marks[each] }
-      }
-
-      invariant every each in waiting { each < @size() }
       invariant every each in 0..@size() {
         each == dot or @is_spread_from(each, marks) or waiting.has(each)
       }
@@ -114,10 +103,6 @@ pub fn Network.spread(self, take marks: List<Bool>) -> List<Bool> {
 
   prove every link in @links {
     links_between(@links, link.a, link.b) > 0 and links_between(@links, link.b, link.a) > 0
-  }
-
-  prove every link in @links {
-    @neighbors[link.a].has(link.b) and @neighbors[link.b].has(link.a)
   }
 
   marks

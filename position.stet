@@ -58,11 +58,7 @@ pub fn Position.new(take network: Frozen<Network>, piles: [Int]) -> Position fai
 
   if piles.first_where(pile => pile < 0) is some(pile) { fail :negative_count(pile) }
   var total = 0
-  for at, pile in piles {
-    invariant total == piles[..at].sum()
-
-    total = total.checked_add(pile) else fail :too_many_counters
-  }
+  for pile in piles { total = total.checked_add(pile) else fail :too_many_counters }
 
   Position { network, placed: proof_only(piles), piles, firings: List.filled(piles.size, 0), total }
 }
@@ -98,11 +94,6 @@ pub fn Position.ready_dots(self) -> List<Int> {
 
   var ready = List<Int>()
   for dot in 0..@piles.size {
-    invariant is_increasing(ready) and every each in ready { each < dot and @is_ready(each) }
-    invariant every other in 0..dot {
-      if @is_ready(other) { ready.has(other) }
-    }
-
     if @refusal(dot) is none { ready.push(dot) }
   }
 
