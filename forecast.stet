@@ -2,7 +2,7 @@
 // can take longer than a lifetime on a drawing of a few hundred dots.
 import ./lemmas
 import ./position { Position }
-import ./rules { gain, is_unavoidable, pile_after, settles }
+import ./rules { Plan, gain, is_unavoidable, pile_after, settles }
 
 // What a game's piles and firing counts will be once it has settled.
 pub data Outcome { piles: List<Int>, firings: List<Int> }
@@ -75,9 +75,9 @@ pub spec fn Forecast.is_true_of(self, start: Position) -> Bool {
 
 // Returns whether the game can't settle before a firing count has outgrown an Int.
 pub spec fn is_beyond_counting(start: Position) -> Bool {
-  every final: [Int] {
-    if settles(start.network, start.placed, final) {
-      any count in final { count > Int.max_value() }
+  every plan: Plan {
+    if settles(start.network, start.placed, plan.firings) {
+      any count in plan.firings { count > Int.max_value() }
     }
   }
 }

@@ -1,7 +1,7 @@
 // Facts about the rules, which the proofs of the code rely on.
 import ./network { Link, Network }
 import ./rules {
-  gain, is_at_most, is_round_trip, is_unavoidable, item, link_count, links_between, may_fire,
+  Plan, gain, is_at_most, is_round_trip, is_unavoidable, item, link_count, links_between, may_fire,
   never_settles, pile_after, settles,
 }
 
@@ -53,10 +53,12 @@ pub proof fn legal_firing_is_unavoidable(
 
   claim is_unavoidable(network, placed, firings.with_item_at(dot, firings[dot] + times))
 
-  prove every final: [Int] {
-    if settles(network, placed, final) { final[dot] >= firings[dot] + times }
+  prove every plan: Plan {
+    if settles(network, placed, plan.firings) { plan.firings[dot] >= firings[dot] + times }
   } by {
-    if settles(network, placed, final) { only_own_firings_cost(network.links, firings, final, dot) }
+    if settles(network, placed, plan.firings) {
+      only_own_firings_cost(network.links, firings, plan.firings, dot)
+    }
   }
 }
 
@@ -72,8 +74,8 @@ pub proof fn adding_keeps_unavoidable(
   claim is_unavoidable(network, more, firings)
 
   // Whatever settles a game with more counters also settles it with fewer.
-  prove every final: [Int] {
-    if settles(network, more, final) { settles(network, placed, final) }
+  prove every plan: Plan {
+    if settles(network, more, plan.firings) { settles(network, placed, plan.firings) }
   }
 }
 
@@ -108,8 +110,8 @@ pub proof fn round_trip_never_settles(
 
   claim never_settles(network, placed)
 
-  prove every final: [Int] { not settles(network, placed, final) } by {
-    shorten(network, placed, firings, trip, dot, final)
+  prove every plan: Plan { not settles(network, placed, plan.firings) } by {
+    shorten(network, placed, firings, trip, dot, plan)
   }
 }
 
@@ -120,22 +122,22 @@ proof fn shorten(
   firings: [Int],
   trip: [Int],
   dot: Int,
-  final: [Int],
+  plan: Plan,
 ) {
   require is_unavoidable(network, placed, firings), is_at_most(trip, firings)
   require is_round_trip(network.links, trip), 0 <= dot < trip.size, trip[dot] > 0
   require every count in trip { count >= 0 }
-  decreases max(item(final, dot), 0)
+  decreases max(item(plan.firings, dot), 0)
 
-  claim not settles(network, placed, final)
+  claim not settles(network, placed, plan.firings)
 
-  if settles(network, placed, final) {
-    shorter = minus(final, trip)
-    prove every other in 0..final.size {
-      pile_after(network.links, placed, shorter, other)
-        == pile_after(network.links, placed, final, other)
+  if settles(network, placed, plan.firings) {
+    shorter = Plan { firings: minus(plan.firings, trip) }
+    prove every other in 0..plan.firings.size {
+      pile_after(network.links, placed, shorter.firings, other)
+        == pile_after(network.links, placed, plan.firings, other)
     } by {
-      gains_subtract(network.links, final, trip, other)
+      gains_subtract(network.links, plan.firings, trip, other)
     }
 
     shorten(network, placed, firings, trip, dot, shorter)

@@ -48,11 +48,15 @@ pub spec fn settles(network: Network, placed: [Int], firings: [Int]) -> Bool {
   }
 }
 
+// A firing count for each dot. It's a spec type so that `every` covers counts of any size, where a
+// plain `[Int]` would stop at 2^63, and a very long game would pass for an endless one.
+pub spec data Plan { firings: List<Int> }
+
 // Returns whether every way to settle the game fires each dot at least this often. Legal play
 // keeps this true, which is known as the least action principle.
 pub spec fn is_unavoidable(network: Network, placed: [Int], firings: [Int]) -> Bool {
-  every final: [Int] {
-    if settles(network, placed, final) { is_at_most(firings, final) }
+  every plan: Plan {
+    if settles(network, placed, plan.firings) { is_at_most(firings, plan.firings) }
   }
 }
 
@@ -62,7 +66,7 @@ pub spec fn is_at_most(fewer: [Int], more: [Int]) -> Bool {
 
 // Returns whether no order at all can settle the game.
 pub spec fn never_settles(network: Network, placed: [Int]) -> Bool {
-  every final: [Int] { not settles(network, placed, final) }
+  every plan: Plan { not settles(network, placed, plan.firings) }
 }
 
 // Returns whether some firings, taken together, leave every pile as it was.
