@@ -176,7 +176,6 @@ pub fn Position.fire_wave(edit self) -> List<Int> {
 
   wave = @ready_dots()
   for at, dot in wave {
-    invariant @has_same_start(old self)
     invariant every later in at..wave.size { @is_ready(wave[later]) }
     invariant every other in 0..@firings.size {
       @firings[other] == old @firings[other] + Int(wave[..at].has(other))
