@@ -10,10 +10,12 @@
 3. If a game settles, every legal firing order gives the same final piles and the same firing counts.
 4. We're never told that a game goes on forever when it could settle, or that it settles when it can't.
 5. Undo puts everything back as it was, and a move that's refused changes nothing.
+6. The reason that's given for a refusal is true.
 
 ## Other rules
 - Two links between the same dots count as two, and each carries a counter.
 - Counters that are put on a drain are swallowed at once. Naming a drain twice is the same as naming it once.
+- A drain is refused as `drain`, even if it has no links. Any other dot with no links is refused as `no_links`, whatever it holds.
 - Undo takes back one call that added counters or fired something. A call that did neither isn't a move. There's no redo.
 - A whole avalanche is one move. It looks for repeats among its own waves and its start, while `repeats` looks at the positions between moves.
 - In a comparison, a child's mistake isn't an error. That order is played up to the mistake, and compared as it stands there.

@@ -130,6 +130,7 @@ export fn Game.fire(edit self, dot: Int) fails Refusal {
   spec links = (old @now).network.links
 
   claim succeeds == may_fire(@now.network, dot, item(old @piles(), dot))
+  claim if fails Refusal(reason) { reason.explains(@now.network, dot, item(@piles(), dot)) }
   claim if succeeds {
     @firings() == (old @firings()).with_item_at(dot, old @firings()[dot] + 1)
       and every other in 0..@piles().size {

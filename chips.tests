@@ -10,6 +10,25 @@ test "a child puts counters on a dot until it can fire" {
   expect game.fire(2) fails Refusal.drain
 }
 
+test "a child is told why a dot can't fire, alone or in a comparison" {
+  // Dots 3 and 4 have no links, and 2 and 4 are drains.
+  pile = each(0, 9)
+  var game = Game([0, 0, pile, pile, pile], path(3), [2, 4])
+  (dot, reason) = each(
+    (-1, Refusal.no_such_dot),
+    (0, Refusal.short_by(1)),
+    (1, Refusal.short_by(2)),
+    (2, Refusal.drain),
+    (3, Refusal.no_links),
+    (4, Refusal.drain),
+    (5, Refusal.no_such_dot),
+  )
+
+  expect game.fire(dot) fails Refusal(given) and given == reason
+  comparison = game.compare([dot], [dot, 0])
+  expect comparison.first.mistake == reason and comparison.second.mistake == reason
+}
+
 test "counters that can't be added change nothing" {
   var game = Game([1, 0], path(2), [])
   expect game.add(2, 1) fails BadInput.no_such_dot(2)

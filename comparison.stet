@@ -1,6 +1,6 @@
 // Plays two children's firing orders from the same start, and says how the results compare.
 import ./position { Position, Refusal }
-import ./rules { is_legal_step, pile_after, settles, tally }
+import ./rules { is_legal_step, item, pile_after, settles, tally }
 
 // What came of one child's order.
 pub data Attempt {
@@ -70,6 +70,9 @@ pub spec fn Attempt.describes(self, start: Position, order: [Int]) -> Bool {
     and (every step in 0..@played { is_legal_step(start.network, start.piles, order, step) })
     and not is_legal_step(start.network, start.piles, order, @played)
     and (@mistake is none) == (@played == order.size)
+    and (if @mistake is some(reason) {
+      reason.explains(start.network, order[@played], item(@piles, order[@played]))
+    })
     and @firings == tally(order[..@played], start.piles.size)
     and @piles.size == start.piles.size
     and (every dot, pile in @piles {

@@ -17,6 +17,18 @@ pub type Refusal =
   // The dot needs this many more counters.
   | short_by(Int)
 
+// Returns whether this is the reason to give for a dot that holds `pile`. At most one reason fits.
+pub spec fn Refusal.explains(self, network: Network, dot: Int, pile: Int) -> Bool {
+  is_dot = 0 <= dot < network.is_drain.size
+  needed = link_count(network.links, dot)
+  match self {
+    :no_such_dot => not is_dot
+    :drain => is_dot and network.is_drain[dot]
+    :no_links => is_dot and not network.is_drain[dot] and needed == 0
+    :short_by(count) => is_dot and not network.is_drain[dot] and count == needed - pile > 0
+  }
+}
+
 pub type Position {
   pub readonly network: Frozen<Network>,
   // The counters that were put on each dot by hand.
@@ -74,9 +86,7 @@ pub fn Position.restarted(self) -> Position {
 // Returns why a dot can't fire, or none if it can.
 pub fn Position.refusal(self, dot: Int) -> Refusal? {
   claim (result is none) == @is_ready(dot)
-  claim if result is some(:short_by(count)) {
-    @piles[dot] + count == link_count(@network.links, dot)
-  }
+  claim if result is some(reason) { reason.explains(@network, dot, item(@piles, dot)) }
 
   if not 0 <= dot < @piles.size { return :no_such_dot }
   if @network.is_drain[dot] { return :drain }

@@ -1,8 +1,8 @@
 // Laws about more than one game or call. This file is only here for its proofs.
 import ./chips { Game }
 import ./forecast { Forecast }
-import ./position { Position }
-import ./rules { is_at_most }
+import ./position { Position, Refusal }
+import ./rules { is_at_most, item, may_fire }
 
 // If one order settles a game, then no other fires any dot more often, so every order comes to an
 // end. And any other that settles it has the same piles and firing counts.
@@ -33,4 +33,14 @@ pub fn undo_a_move(edit game: Game, before: Game) {
   claim if (old game).is_one_move_after(before) { identical(game, before) }
 
   _ = game.undo()
+}
+
+// A child who is told to add some counters can fire the dot with those, and not with fewer. A child
+// who is told anything else would add counters in vain.
+pub proof fn refusal_is_good_advice(reason: Refusal, now: Position, dot: Int, more: Int) {
+  spec pile = item(now.piles, dot)
+
+  require reason.explains(now.network, dot, pile)
+
+  claim may_fire(now.network, dot, pile + more) == (reason is :short_by(count) and more >= count)
 }
