@@ -6,7 +6,7 @@ must only panic explicitly
 import ./avalanche { Avalanche }
 import ./comparison { Comparison }
 import ./forecast { Forecast, Overflow, is_beyond_counting }
-import ./network { BadInput, Link, Network }
+import ./network { BadInput, Link, Network, is_stray }
 import ./position { Position, Refusal }
 import ./rules { item, link_count, links_between, may_fire }
 
@@ -33,6 +33,14 @@ export fn Game.new(piles: [Int], links: [Link], drains: [Int]) -> Game fails Bad
       and (every drain in drains { 0 <= drain < piles.size })
       and (every pile in piles { pile >= 0 })
       and piles.sum() <= Int.max_value())
+  claim if fails BadInput(reason) {
+    match reason {
+      :no_such_dot(dot) => is_stray(dot, piles.size, links, drains)
+      :negative_count(count) => count < 0 and piles.has(count)
+      :too_many_counters => piles.sum() > Int.max_value()
+    }
+  }
+
   claim if succeeds {
     result.piles() == piles
       and result.move_count() == 0
@@ -109,6 +117,14 @@ export fn Game.compare(self, first: [Int], second: [Int]) -> Comparison {
 export fn Game.add(edit self, dot: Int, count: Int) fails BadInput {
   claim succeeds
     == (0 <= dot < @piles().size and 0 <= count <= Int.max_value() - old @piles().sum())
+  claim if fails BadInput(reason) {
+    match reason {
+      :no_such_dot(named) => named == dot and not 0 <= dot < @piles().size
+      :negative_count(named) => named == count < 0
+      :too_many_counters => @piles().sum() + count > Int.max_value()
+    }
+  }
+
   claim if succeeds {
     @piles() == (old @piles()).with_item_at(dot, old @piles()[dot] + count)
   }

@@ -29,6 +29,17 @@ test "a child is told why a dot can't fire, alone or in a comparison" {
   expect comparison.first.mistake == reason and comparison.second.mistake == reason
 }
 
+test "a game that can't begin says what's wrong" {
+  expect Game([0, 0], path(3), []) fails BadInput.no_such_dot(2)
+  expect Game([0, 0], path(2), [0, -1]) fails BadInput.no_such_dot(-1)
+  expect Game([], [], [0]) fails BadInput.no_such_dot(0)
+  expect Game([1, -2], path(2), []) fails BadInput.negative_count(-2)
+  expect Game([Int.max_value(), 1], path(2), [1]) fails BadInput.too_many_counters
+
+  // These add up to less than the limit, though the first two don't.
+  expect Game([Int.max_value(), 1, -2], path(3), []) fails BadInput.negative_count(-2)
+}
+
 test "counters that can't be added change nothing" {
   var game = Game([1, 0], path(2), [])
   expect game.add(2, 1) fails BadInput.no_such_dot(2)

@@ -35,10 +35,19 @@ pub spec fn lists_neighbors(links: [Link], neighbors: [List<Size>]) -> Bool {
   }
 }
 
+// Returns whether a link or a drain names this number, though it isn't one of the dots.
+pub spec fn is_stray(dot: Int, dot_count: Int, links: [Link], drains: [Int]) -> Bool {
+  not 0 <= dot < dot_count and (link_count(links, dot) > 0 or drains.has(dot))
+}
+
 pub fn Network.new(dot_count: Size, links: [Link], drains: [Int]) -> Network fails BadInput {
   claim succeeds
     == ((every link in links { 0 <= link.a < dot_count and 0 <= link.b < dot_count })
       and (every drain in drains { 0 <= drain < dot_count }))
+  claim if fails BadInput(reason) {
+    reason is :no_such_dot(dot) and is_stray(dot, dot_count, links, drains)
+  }
+
   claim if succeeds { result.size() == dot_count and result.links == links }
   claim if succeeds {
     every dot in 0..dot_count { result.is_drain[dot] == drains.has(dot) }
