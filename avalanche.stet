@@ -68,6 +68,7 @@ pub fn run(edit now: Position, max_waves: u64) -> Avalanche {
 pub spec fn Avalanche.describes(self, start: Position, end: Position, max_waves: Int) -> Bool {
   @waves.size <= max_waves
     and are_waves_between(@waves, start, end)
+    and never_goes_past_a_repeat(@waves, start)
     and @firings.size == end.piles.size
     and (every dot, count in @firings { count == @waves.count(wave => wave.fired.has(dot)) })
     and match @ending {
@@ -92,6 +93,15 @@ spec fn are_waves_between(waves: [Wave], start: Position, end: Position) -> Bool
     and (every dot, count in end.firings {
       count == item(start.firings, dot) + waves.count(wave => wave.fired.has(dot))
     })
+}
+
+// Returns whether each wave began from piles that the avalanche hadn't had before.
+spec fn never_goes_past_a_repeat(waves: [Wave], start: Position) -> Bool {
+  every later in 0..waves.size {
+    every earlier in 0..later {
+      piles_before(start, waves, earlier) != piles_before(start, waves, later)
+    }
+  }
 }
 
 spec fn piles_before(start: Position, waves: [Wave], at: Int) -> [Int] {

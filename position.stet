@@ -2,8 +2,8 @@
 import ./lemmas
 import ./network { BadInput, Network }
 import ./rules {
-  gain, is_at_most, is_next_wave, is_unavoidable, item, link_count, links_between, may_fire,
-  never_settles, once_each, pile_after, settles,
+  gain, is_at_most, is_increasing, is_next_wave, is_unavoidable, item, link_count, links_between,
+  may_fire, never_settles, once_each, pile_after, settles,
 }
 
 // Why a dot can't fire.
@@ -117,12 +117,6 @@ pub spec fn Position.are_ready_dots(self, dots: [Int]) -> Bool {
     and (every dot in 0..@piles.size {
       if @is_ready(dot) { dots.has(dot) }
     })
-}
-
-spec fn is_increasing(dots: [Int]) -> Bool {
-  every later in 0..dots.size {
-    every earlier in 0..later { dots[earlier] < dots[later] }
-  }
 }
 
 // Returns whether no dot can fire.

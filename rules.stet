@@ -74,10 +74,17 @@ pub spec fn is_round_trip(links: [Link], firings: [Int]) -> Bool {
   every dot in 0..firings.size { links.sum(link => gain(link, firings, dot)) == 0 }
 }
 
-// Returns whether `fired` has just the dots that are ready, and firing them turns `before` into
-// `after`.
+pub spec fn is_increasing(dots: [Int]) -> Bool {
+  every later in 0..dots.size {
+    every earlier in 0..later { dots[earlier] < dots[later] }
+  }
+}
+
+// Returns whether `fired` has just the dots that are ready, in increasing order, and firing them
+// turns `before` into `after`.
 pub spec fn is_next_wave(network: Network, before: [Int], fired: [Int], after: [Int]) -> Bool {
   after.size == before.size
+    and is_increasing(fired)
     and (every dot in fired { may_fire(network, dot, item(before, dot)) })
     and (every dot, pile in before {
       if may_fire(network, dot, pile) { fired.has(dot) }
