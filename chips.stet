@@ -3,6 +3,9 @@
 // A panic would end the C program, so every index and sum has to be proved safe.
 must only panic explicitly
 
+// The C program can't interrupt a call, so each one has to end, even in a game that doesn't.
+must terminate
+
 import ./avalanche { Avalanche }
 import ./comparison { Comparison }
 import ./forecast { Forecast, Overflow, is_beyond_counting }

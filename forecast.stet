@@ -20,9 +20,14 @@ pub type Overflow = too_many_firings
 // to happen, since a dot that fired forever would make all of its neighbors do so too.
 pub fn of(start: Position) -> Forecast fails Overflow {
   claim if succeeds { result.is_true_of(start) } else { is_beyond_counting(start) }
+  claim terminates
 
   var now = start, checked_when_unfired = -1
   while not now.is_settled() {
+    decreases now.piles.size * Int.max_value() - now.firings.sum()
+
+    proof sum_bounds(now.firings, count => count, 0, Int.max_value())
+
     // The answer can only change when a dot fires for the first time.
     unfired = now.firings.count(count => count == 0)
     if unfired != checked_when_unfired and has_whole_piece_fired(now) { return :forever }
@@ -37,8 +42,12 @@ pub fn of(start: Position) -> Forecast fails Overflow {
 fn sweep(edit now: Position) fails Overflow {
   claim now.has_same_start(old now)
   claim if fails { is_beyond_counting(now) }
+  claim if succeeds and not (old now).is_settled() { now.firings.sum() > old now.firings.sum() }
 
   for dot in 0..now.piles.size {
+    invariant now.firings.sum() > old now.firings.sum()
+      or (identical(now, old now) and every earlier in 0..dot { not now.is_ready(earlier) })
+
     if now.refusal(dot) is not none { continue }
     times = now.piles[dot] / now.network.neighbors[dot].size
     proof lemmas.legal_firing_is_unavoidable(now.network, now.placed, now.firings, dot, times)

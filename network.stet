@@ -83,6 +83,7 @@ pub fn Network.spread(self, take marks: List<Bool>) -> List<Bool> {
   }
 
   claim every link in @links { result[link.a] == result[link.b] }
+  claim terminates
 
   var waiting = List<Size>()
   for dot, is_marked in marks {
@@ -94,9 +95,12 @@ pub fn Network.spread(self, take marks: List<Bool>) -> List<Bool> {
   }
 
   while waiting.pop() is some(dot) {
+    decreases waiting.size + marks.count(is_marked => not is_marked)
     invariant every each in 0..@size() { @is_spread_from(each, marks) or waiting.has(each) }
 
+    spec left = waiting.size + marks.count(is_marked => not is_marked)
     for at, neighbor in @neighbors[dot] {
+      invariant waiting.size + marks.count(is_marked => not is_marked) == left
       invariant every each in 0..@size() {
         each == dot or @is_spread_from(each, marks) or waiting.has(each)
       }
