@@ -11,6 +11,7 @@
 4. We're never told that a game goes on forever when it could settle, or that it settles when it can't.
 5. Undo puts everything back as it was, and a move that's refused changes nothing.
 6. The reason that's given for a refusal is true.
+7. Every call ends. A forecast gives an answer whenever the counters times the dots come to at most 2^63 - 1.
 
 ## Other rules
 - Two links between the same dots count as two, and each carries a counter.

@@ -8,7 +8,7 @@ must terminate
 
 import ./avalanche { Avalanche }
 import ./comparison { Comparison }
-import ./forecast { Forecast, Overflow, is_beyond_counting }
+import ./forecast { Forecast, Overflow, is_beyond_counting, is_countable }
 import ./network { BadInput, Link, Network, is_stray }
 import ./position { Position, Refusal }
 import ./rules { item, link_count, links_between, may_fire }
@@ -101,6 +101,7 @@ export fn Game.repeats(self) -> Int? {
 // move.
 export fn Game.forecast(self) -> Forecast fails Overflow {
   claim if succeeds { result.is_true_of(@now) } else { is_beyond_counting(@now) }
+  claim if is_countable(@piles()) { succeeds }
 
   forecast.of(@now)
 }

@@ -2,7 +2,8 @@
 // can take longer than a lifetime on a drawing of a few hundred dots.
 import ./lemmas
 import ./position { Position }
-import ./rules { Plan, gain, is_unavoidable, pile_after, settles }
+import ./rules { Plan, all_reach_unfired, is_at_most, is_unavoidable, pile_after, settles }
+import ./tardos
 
 // What a game's piles and firing counts will be once it has settled.
 pub data Outcome { piles: List<Int>, firings: List<Int> }
@@ -13,17 +14,27 @@ pub type Forecast =
   // No order ends.
   | forever
 
-// Some dot would fire more than 2^63 - 1 times. It takes an astronomical number of counters.
+// Some dot would fire more than 2^63 - 1 times. It can only happen if the number of counters times
+// the number of dots is more than that too.
 pub type Overflow = too_many_firings
 
 // Plays on until the game settles, or every dot in some connected piece has fired. One of those has
 // to happen, since a dot that fired forever would make all of its neighbors do so too.
 pub fn of(start: Position) -> Forecast fails Overflow {
   claim if succeeds { result.is_true_of(start) } else { is_beyond_counting(start) }
+  claim if is_countable(start.piles) { succeeds }
   claim terminates
 
   var now = start, checked_when_unfired = -1
+
+  // These are the firing counts as they were before the latest sweep.
+  spec var checked = start.firings
   while not now.is_settled() {
+    invariant checked_when_unfired == -1
+      or (checked_when_unfired == checked.count(count => count == 0)
+        and is_at_most(checked, now.firings)
+        and (every count in checked { count >= 0 })
+        and all_reach_unfired(now.network.links, checked))
     decreases now.piles.size * Int.max_value() - now.firings.sum()
 
     proof sum_bounds(now.firings, count => count, 0, Int.max_value())
@@ -31,7 +42,14 @@ pub fn of(start: Position) -> Forecast fails Overflow {
     // The answer can only change when a dot fires for the first time.
     unfired = now.firings.count(count => count == 0)
     if unfired != checked_when_unfired and has_whole_piece_fired(now) { return :forever }
+    proof if unfired == checked_when_unfired {
+      tardos.same_unfired(now.network.links, checked, now.firings)
+    }
+
+    prove all_reach_unfired(now.network.links, now.firings)
     checked_when_unfired = unfired
+    spec checked = now.firings
+    proof tardos.counts_are_bounded(now.network.links, now.placed, now.firings)
     sweep(edit now)
   }
 
@@ -42,9 +60,15 @@ pub fn of(start: Position) -> Forecast fails Overflow {
 fn sweep(edit now: Position) fails Overflow {
   claim now.has_same_start(old now)
   claim if fails { is_beyond_counting(now) }
+  claim if fails {
+    any count in old now.firings { count + now.piles.sum() > Int.max_value() }
+  }
+
+  claim is_at_most(old now.firings, now.firings)
   claim if succeeds and not (old now).is_settled() { now.firings.sum() > old now.firings.sum() }
 
   for dot in 0..now.piles.size {
+    invariant every later in dot..now.piles.size { now.firings[later] == old now.firings[later] }
     invariant now.firings.sum() > old now.firings.sum()
       or (identical(now, old now) and every earlier in 0..dot { not now.is_ready(earlier) })
 
@@ -59,7 +83,7 @@ fn sweep(edit now: Position) fails Overflow {
 // Returns whether some dot has no path to one that hasn't fired. Drains never fire, so that's a
 // piece with no drain, and one firing of each of its dots is a round trip. This is Tardos's test.
 fn has_whole_piece_fired(now: Position) -> Bool {
-  claim if result { now.is_endless() }
+  claim if result { now.is_endless() } else { all_reach_unfired(now.network.links, now.firings) }
 
   reaches_unfired = now.network.spread(now.firings.map(count => count == 0))
   dot = reaches_unfired.find(false) else return false
@@ -90,3 +114,6 @@ pub spec fn is_beyond_counting(start: Position) -> Bool {
     }
   }
 }
+
+// Returns whether the number of counters times the number of dots fits in an Int.
+pub spec fn is_countable(piles: [Int]) -> Bool { piles.sum() * piles.size <= Int.max_value() }

@@ -1,6 +1,6 @@
 import ./chips { Game }
 import ./drawings { path, ring }
-import ./model { Sketch, SmallDot }
+import ./model { Sketch, SmallDot, Table }
 import ./network { Link }
 
 test "a forecast gives the end of the game, and makes no move" {
@@ -40,6 +40,45 @@ test "the largest pile is forecast at once, unless its counts are too large" {
   expect Game([most, 0, 0], path(3), [2]).forecast() fails Overflow.too_many_firings
 }
 
+test "an endless game is forecast with any number of counters, up to 2^63 divided by its dots" {
+  dot_count = each(2, 3, 10, 60)
+  var piles = List.filled(dot_count, 0)
+  piles[each(0, dot_count / 2, dot_count - 1)] = each(101, 1_000_000, Int.max_value() / dot_count)
+  expect Game(piles, each(path(dot_count), ring(dot_count)), []).forecast() == :forever
+}
+
+test "a huge pile that drains away doesn't hide an endless piece" {
+  piles = [Int.max_value() / 6 - 3, 0, 0, 0, 1, 2]
+  expect Game(piles, path(3) + ring(3, first: 3), [2]).forecast() == :forever
+}
+
+test "with more counters than that, an endless game may be forecast or be too large to count" {
+  most = Int.max_value()
+  expect Game([most, 0, 0], path(3), []).forecast() == :forever
+  expect Game([0, 0, most], path(3), []).forecast() fails Overflow.too_many_firings
+}
+
+// This is more than a sketch's links can hold at rest, and little enough to be forecast.
+type LargePile = Int where 19 <= it <= 1 << 60
+
+test "a large pile makes a game endless just if it's on a dot that can fire but can't drain" (
+  sketch: Sketch,
+  dot: SmallDot,
+  count: LargePile,
+) {
+  var game = sketch.game(), table = sketch.table()
+  is_endless = table.is_sealed_in(dot) or table.forecast() == :forever
+  game.add(dot, count)
+  table.piles[dot] += count
+  match game.forecast() {
+    :forever => expect is_endless
+    :settles(outcome) => {
+      expect not is_endless and outcome.piles == table.piles_after(outcome.firings)
+      expect Table { ..table, piles: outcome.piles }.ready().is_empty()
+    }
+  }
+}
+
 test "a forecast agrees with playing until the game settles or repeats" (
   sketch: Sketch,
   opening: [SmallDot; 4],
@@ -52,12 +91,5 @@ test "a forecast agrees with playing until the game settles or repeats" (
     }
   }
 
-  var seen = Set<List<Int>>()
-  while not seen.has(table.piles) {
-    seen.add(table.piles)
-    if table.ready().last() is some(dot) { table.fire(dot) }
-  }
-
-  outcome = Outcome { piles: table.piles, firings: table.firings }
-  expect game.forecast() == if table.ready().is_empty() { :settles(outcome) } else { :forever }
+  expect game.forecast() == table.forecast()
 }

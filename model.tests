@@ -1,5 +1,6 @@
 // The game as children would play it, written from the spec. It shares no logic with the library.
 import ./chips { Game }
+import ./forecast { Forecast, Outcome }
 import ./network { Link }
 
 pub data Table { links: List<Link>, drains: List<Int>, piles: List<Int>, firings: List<Int> }
@@ -26,10 +27,39 @@ pub fn Table.fire(edit self, dot: Int) {
   @firings[dot] += 1
 }
 
+// Returns the piles that some firing counts would leave, without playing them one by one.
+pub fn Table.piles_after(self, firings: [Int]) -> List<Int> {
+  List.filled_by(@piles.size, dot => {
+    @piles[dot] + @far_ends(dot).sum(other => firings[other] - firings[dot])
+  })
+}
+
 pub fn Table.fire_wave(edit self) -> List<Int> {
   wave = @ready()
   for dot in wave { @fire(dot) }
   wave
+}
+
+// Plays one dot at a time, until the game settles or repeats.
+pub fn Table.forecast(self) -> Forecast {
+  var table = self, seen = Set<List<Int>>()
+  while table.ready().last() is some(dot) {
+    if seen.has(table.piles) { return :forever }
+    seen.add(table.piles)
+    table.fire(dot)
+  }
+
+  :settles(Outcome { piles: table.piles, firings: table.firings })
+}
+
+// Returns whether a dot has links, but no path to a drain.
+pub fn Table.is_sealed_in(self, dot: Int) -> Bool {
+  var piece: List<Int> = [dot]
+  for _ in @piles {
+    for other in piece.flat_map(each => @far_ends(each)) { piece.push_unique(other) }
+  }
+
+  not @far_ends(dot).is_empty() and not piece.any(each => @drains.has(each))
 }
 
 // A small game for tests to generate. With so few dots, it often has loops, doubled links, lone

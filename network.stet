@@ -1,5 +1,5 @@
 // The drawing: dots, the links between them, and which dots are drains.
-import ./rules { link_count, links_between }
+import ./rules { Region, is_closed, link_count, links_between }
 
 // A line between two dots, which carries counters both ways. Dots are numbered from 0.
 pub data Link { a: Int, b: Int }
@@ -83,6 +83,7 @@ pub fn Network.spread(self, take marks: List<Bool>) -> List<Bool> {
   }
 
   claim every link in @links { result[link.a] == result[link.b] }
+  claim @is_within_reach(result, old marks)
   claim terminates
 
   var waiting = List<Size>()
@@ -97,6 +98,7 @@ pub fn Network.spread(self, take marks: List<Bool>) -> List<Bool> {
   while waiting.pop() is some(dot) {
     decreases waiting.size + marks.count(is_marked => not is_marked)
     invariant every each in 0..@size() { @is_spread_from(each, marks) or waiting.has(each) }
+    invariant @is_within_reach(marks, old marks) and every each in waiting { marks[each] }
 
     spec left = waiting.size + marks.count(is_marked => not is_marked)
     for at, neighbor in @neighbors[dot] {
@@ -106,8 +108,12 @@ pub fn Network.spread(self, take marks: List<Bool>) -> List<Bool> {
       }
 
       invariant every each in @neighbors[dot][..at] { marks[each] }
+      invariant @is_within_reach(marks, old marks)
+        and marks[dot]
+        and every each in waiting { marks[each] }
 
       if not marks[neighbor] {
+        prove links_between(@links, dot, neighbor) > 0
         marks[neighbor] = true
         waiting.push(neighbor)
       }
@@ -123,4 +129,11 @@ pub fn Network.spread(self, take marks: List<Bool>) -> List<Bool> {
 
 spec fn Network.is_spread_from(self, dot: Int, marks: [Bool]) -> Bool {
   not marks[dot] or every neighbor in @neighbors[dot] { marks[neighbor] }
+}
+
+// Returns whether every mark has a path to one of `sources`, so that no closed region parts them.
+pub spec fn Network.is_within_reach(self, marks: [Bool], sources: [Bool]) -> Bool {
+  every region: Region {
+    if is_closed(@links, region) and region.covers(sources) { region.covers(marks) }
+  }
 }

@@ -69,6 +69,30 @@ pub spec fn never_settles(network: Network, placed: [Int]) -> Bool {
   every plan: Plan { not settles(network, placed, plan.firings) }
 }
 
+// Some of the dots, with a Bool for each dot.
+pub spec data Region { has: List<Bool> }
+
+pub spec fn Region.covers(self, marks: [Bool]) -> Bool {
+  @has.size == marks.size and every dot, is_marked in marks { not is_marked or @has[dot] }
+}
+
+// Returns whether no link leaves a region.
+pub spec fn is_closed(links: [Link], region: Region) -> Bool {
+  every link in links { region.has.get(link.a) == region.has.get(link.b) }
+}
+
+// Returns whether every dot has a path to one that hasn't fired. That's so if the only closed
+// region with all of the unfired dots is the whole drawing.
+pub spec fn all_reach_unfired(links: [Link], firings: [Int]) -> Bool {
+  every region: Region {
+    if region.has.size == firings.size
+        and is_closed(links, region)
+        and (every dot, count in firings { count != 0 or region.has[dot] }) {
+      every dot in 0..firings.size { region.has[dot] }
+    }
+  }
+}
+
 // Returns whether some firings, taken together, leave every pile as it was.
 pub spec fn is_round_trip(links: [Link], firings: [Int]) -> Bool {
   every dot in 0..firings.size { links.sum(link => gain(link, firings, dot)) == 0 }
