@@ -52,6 +52,8 @@ export fn Game.new(piles: [Int], links: [Link], drains: [Int]) -> Game fails Bad
       and (every dot in 0..piles.size { result.now.network.is_drain[dot] == drains.has(dot) })
   }
 
+  claim never panics
+
   Game { now: Position(Frozen.of(Network(piles.size, links, drains)), piles) }
 }
 
@@ -69,6 +71,7 @@ export fn Game.move_count(self) -> Int { @past.size }
 // Returns the dots that can fire, in increasing order.
 export fn Game.ready_dots(self) -> List<Int> {
   claim @now.are_ready_dots(result)
+  claim never panics
 
   @now.ready_dots()
 }
@@ -76,6 +79,7 @@ export fn Game.ready_dots(self) -> List<Int> {
 // Returns whether no dot can fire.
 export fn Game.is_settled(self) -> Bool {
   claim result == every dot, pile in @piles() { not may_fire(@now.network, dot, pile) }
+  claim never panics
 
   @now.is_settled()
 }
@@ -91,6 +95,7 @@ export fn Game.repeats(self) -> Int? {
   }
 
   claim if result is not none { @now.is_endless() }
+  claim never panics
 
   at = try @past.find_last_where(earlier => earlier.piles == @now.piles)
   proof position.repeat_is_endless(@past[at], @now)
@@ -102,6 +107,7 @@ export fn Game.repeats(self) -> Int? {
 export fn Game.forecast(self) -> Forecast fails Overflow {
   claim if succeeds { result.is_true_of(@now) } else { is_beyond_counting(@now) }
   claim if is_countable(@piles()) { succeeds }
+  claim never panics
 
   forecast.of(@now)
 }
@@ -113,6 +119,8 @@ export fn Game.compare(self, first: [Int], second: [Int]) -> Comparison {
   claim if result.first.is_settled and result.second.is_settled {
     result.first.piles == result.second.piles and result.first.firings == result.second.firings
   }
+
+  claim never panics
 
   comparison.of(@now, first, second)
 }
@@ -140,6 +148,8 @@ export fn Game.add(edit self, dot: Int, count: Int) fails BadInput {
     identical(self, old self)
   }
 
+  claim never panics
+
   var next = @now
   next.add(dot, count)
   if count > 0 { @move_to(next) }
@@ -163,6 +173,7 @@ export fn Game.fire(edit self, dot: Int) fails Refusal {
 
   claim if succeeds { @is_one_move_after(old self) } else { identical(self, old self) }
   claim @piles().sum() == old @piles().sum() and @now.has_same_start(old @now)
+  claim never panics except [position.count_is_full]
 
   if @now.refusal(dot) is some(refusal) { fail refusal }
   var next = @now
@@ -175,6 +186,7 @@ export fn Game.fire_wave(edit self) -> List<Int> {
   claim (old @now).are_ready_dots(result) and @now.is_one_wave_after(old @now)
   claim if result.is_empty() { identical(self, old self) } else { @is_one_move_after(old self) }
   claim @piles().sum() == old @piles().sum()
+  claim never panics except [position.count_is_full]
 
   var next = @now
   wave = next.fire_wave()
@@ -193,6 +205,7 @@ export fn Game.run_avalanche(edit self, max_waves: u64) -> Avalanche {
   }
 
   claim @piles().sum() == old @piles().sum()
+  claim never panics except [position.count_is_full]
 
   var next = @now
   record = avalanche.run(edit next, max_waves)
@@ -204,6 +217,7 @@ export fn Game.run_avalanche(edit self, max_waves: u64) -> Avalanche {
 export fn Game.undo(edit self) -> Bool {
   claim result == (old @move_count() > 0)
   claim if result { (old self).is_one_move_after(self) } else { identical(self, old self) }
+  claim never panics
 
   @now = @past.pop() else return false
   true

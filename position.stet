@@ -163,13 +163,16 @@ pub fn Position.fire(edit self, dot: Size, times: Int = 1) {
     @piles[neighbor] += times
   }
 
-  @firings[dot] = @firings[dot].checked_add(times) else panic("a dot fires fewer than 2^63 times")
+  @firings[dot] = @firings[dot].checked_add(times) else count_is_full()
   prove every other in 0..@piles.size {
     @piles[other] == pile_after(@network.links, @placed, @firings, other)
   } by {
     lemmas.firing_moves_counters(@network.links, old @firings, dot, times, other)
   }
 }
+
+// This is the only panic. No real game reaches it, since a move adds to a count in steps of one.
+pub fn count_is_full() -> never { panic("a dot fires fewer than 2^63 times") }
 
 // Fires each dot that's ready now, once, and returns those dots. Firing them in turn is the same as
 // firing them together, since a dot never takes counters from another.
