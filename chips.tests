@@ -1,5 +1,5 @@
 import ./drawings { path }
-import ./model { Sketch, SmallDot, SmallPile, Table }
+import ./model { AnyDot, Pick, Sketch, Table }
 
 test "a child puts counters on a dot until it can fire" {
   var game = Game([0, 1, 0], path(3), [2])
@@ -108,27 +108,55 @@ test "a position isn't a repeat if a drain has swallowed something since" {
   expect game.piles() == [0, 1] and game.repeats() is none
 }
 
-type Step = add(SmallDot, SmallPile) | fire(SmallDot) | wave | undo
+test "an avalanche that comes full circle is a move, and a repeat" {
+  var game = Game([1, 0], path(2), [])
+  expect game.run_avalanche(9).ending == :repeats(2) and game.repeats() == 1
+
+  // The piles halfway through the avalanche were never a position between moves.
+  game.fire(0)
+  expect game.repeats() is none
+
+  // And an avalanche doesn't look at the moves before it.
+  expect game.run_avalanche(1).ending == :unfinished and game.repeats() == 2
+  expect game.undo() and game.undo() and game.firings() == [1, 1]
+  expect game.undo() and game.firings() == [0, 0] and game.repeats() is none
+}
+
+type Step = add(AnyDot, AnyCount) | fire(Pick) | wave | avalanche(FewWaves) | undo | forecast
+
+type AnyCount = Int where -1 <= it <= 6
+type FewWaves = u64 where it <= 12
 
 test "a game agrees with counters on a table" (sketch: Sketch, steps: List<Step>) {
   var game = sketch.game(), table = sketch.table(), earlier = List<Table>()
   for step in steps {
     before = table
     match step {
-      :add(dot, count) => {
+      :add(dot, count) => if not table.has_dot(dot) {
+        expect game.add(dot, count) fails BadInput.no_such_dot(dot)
+      } else if count < 0 {
+        expect game.add(dot, count) fails BadInput.negative_count(count)
+      } else {
         game.add(dot, count)
         table.piles[dot] += count
       }
-      :fire(dot) if table.can_fire(dot) => {
-        game.fire(dot)
-        table.fire(dot)
+      :fire(pick) => {
+        dot = table.picked(pick)
+        if table.refusal(dot) is some(reason) {
+          expect game.fire(dot) fails Refusal(given) and given == reason
+        } else {
+          game.fire(dot)
+          table.fire(dot)
+        }
       }
-      :fire(dot) => expect game.fire(dot) fails _
       :wave => expect game.fire_wave() == table.fire_wave()
+      :avalanche(max_waves) =>
+        expect game.run_avalanche(max_waves) == table.run_avalanche(max_waves)
       :undo => {
         expect game.undo() == not earlier.is_empty()
         if earlier.pop() is some(restored) { table = restored }
       }
+      :forecast => expect game.forecast() == table.forecast()
     }
 
     if step is not :undo and table != before { earlier.push(before) }

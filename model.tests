@@ -1,7 +1,9 @@
 // The game as children would play it, written from the spec. It shares no logic with the library.
+import ./avalanche { Avalanche, Ending, Wave }
 import ./chips { Game }
 import ./forecast { Forecast, Outcome }
 import ./network { Link }
+import ./position { Refusal }
 
 pub data Table { links: List<Link>, drains: List<Int>, piles: List<Int>, firings: List<Int> }
 
@@ -12,6 +14,15 @@ fn Table.far_ends(self, dot: Int) -> List<Int> {
 
 pub fn Table.can_fire(self, dot: Int) -> Bool {
   not @drains.has(dot) and 0 < @far_ends(dot).size <= @piles[dot]
+}
+
+pub fn Table.has_dot(self, dot: Int) -> Bool { 0 <= dot < @piles.size }
+
+pub fn Table.refusal(self, dot: Int) -> Refusal? {
+  if not @has_dot(dot) { return :no_such_dot }
+  if @can_fire(dot) { return none }
+  if @drains.has(dot) { return :drain }
+  if @far_ends(dot).is_empty() { :no_links } else { :short_by(@far_ends(dot).size - @piles[dot]) }
 }
 
 pub fn Table.ready(self) -> List<Int> {
@@ -38,6 +49,22 @@ pub fn Table.fire_wave(edit self) -> List<Int> {
   wave = @ready()
   for dot in wave { @fire(dot) }
   wave
+}
+
+pub fn Table.run_avalanche(edit self, max_waves: u64) -> Avalanche {
+  var waves = List<Wave>(), seen = List<List<Int>>()
+  var ending: Ending = :unfinished
+  for _ in 0..max_waves {
+    if @ready().is_empty() or seen.has(@piles) { break }
+    seen.push(@piles)
+    fired = @fire_wave()
+    waves.push(Wave { fired, piles: @piles })
+  }
+
+  if seen.find(@piles) is some(at) { ending = :repeats(seen.size - at) }
+  if @ready().is_empty() { ending = :settled }
+  firings = List.filled_by(@piles.size, dot => Int(waves.count(wave => wave.fired.has(dot))))
+  Avalanche { waves, firings, ending }
 }
 
 // Plays one dot at a time, until the game settles or repeats.
@@ -81,4 +108,17 @@ pub fn Sketch.table(self) -> Table {
 pub fn Sketch.game(self) -> Game {
   table = @table()
   Game(table.piles, table.links, table.drains) catch _ { panic("every sketch is a valid game") }
+}
+
+// A dot that a child points at. Most dots can't fire, so `ready` chooses among those that can.
+pub type Pick = ready(SmallDot) | exactly(AnyDot)
+
+// One of a sketch's dots, or a number just outside them.
+pub type AnyDot = Int where -1 <= it <= 5
+
+pub fn Table.picked(self, pick: Pick) -> Int {
+  match pick {
+    :ready(choice) => if @ready().is_empty() { choice } else { @ready()[choice % @ready().size] }
+    :exactly(dot) => dot
+  }
 }
