@@ -1,7 +1,7 @@
 import ./network { Link }
 
 // Dot 0 has two links to dot 1, one to the drain 2, and a loop. Dot 3 stands alone.
-fn sample(piles: [Int]) -> Position {
+fn sample(piles: [Int; 4]) -> Position {
   links = [Link { a: 0, b: 1 }, Link { a: 1, b: 0 }, Link { a: 0, b: 2 }, Link { a: 0, b: 0 }]
   Position(Frozen.of(Network(4, links, [2])), piles)
 }
