@@ -122,7 +122,14 @@ test "an avalanche that comes full circle is a move, and a repeat" {
   expect game.undo() and game.firings() == [0, 0] and game.repeats() is none
 }
 
-type Step = add(AnyDot, AnyCount) | fire(Pick) | wave | avalanche(FewWaves) | undo | forecast
+type Step =
+  | add(AnyDot, AnyCount)
+  | fire(Pick)
+  | wave
+  | avalanche(FewWaves)
+  | undo
+  | forecast
+  | compare(List<Pick>, List<Pick>)
 
 type AnyCount = Int where -1 <= it <= 6
 type FewWaves = u64 where it <= 12
@@ -157,6 +164,11 @@ test "a game agrees with counters on a table" (sketch: Sketch, steps: List<Step>
         if earlier.pop() is some(restored) { table = restored }
       }
       :forecast => expect game.forecast() == table.forecast()
+      :compare(first_picks, second_picks) => {
+        first = table.order(first_picks)
+        second = table.order(second_picks)
+        expect game.compare(first, second) == table.compare(first, second)
+      }
     }
 
     if step is not :undo and table != before { earlier.push(before) }

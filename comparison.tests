@@ -61,3 +61,26 @@ test "attempts agree with two tables" (sketch: Sketch, choices: List<[SmallDot; 
 
   expect (comparison.agreement == :settled_alike) == tables.all(table => table.ready().is_empty())
 }
+
+test "every short order is compared rightly, from each point in a game" {
+  // Dots 3 and 4 have no links. The game settles if the drain is dot 2, and goes around if it's 4.
+  sketch = Sketch {
+    piles: [2, 2, 0, 1, 0],
+    links: [(0, 1), (1, 2), (2, 0)],
+    drains: [each(2, 4), none],
+  }
+
+  var game = sketch.game(), table = sketch.table()
+  for _ in 0..each(0..3) { expect game.fire_wave() == table.fire_wave() }
+
+  var orders: List<List<Int>> = [[]]
+  for _ in 0..3 {
+    orders = [List<Int>()] + orders.flat_map(order => [-1, 0, 1, 2, 3].map(dot => order + [dot]))
+  }
+
+  for first in orders {
+    for second in orders {
+      expect game.compare(first, second) == table.compare(first, second)
+    }
+  }
+}

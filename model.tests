@@ -1,6 +1,7 @@
 // The game as children would play it, written from the spec. It shares no logic with the library.
 import ./avalanche { Avalanche, Ending, Wave }
 import ./chips { Game }
+import ./comparison { Agreement, Attempt, Comparison }
 import ./forecast { Forecast, Outcome }
 import ./network { Link }
 import ./position { Refusal }
@@ -67,6 +68,36 @@ pub fn Table.run_avalanche(edit self, max_waves: u64) -> Avalanche {
   Avalanche { waves, firings, ending }
 }
 
+pub fn Table.compare(self, first_order: [Int], second_order: [Int]) -> Comparison {
+  first = @attempt(first_order)
+  second = @attempt(second_order)
+  agreement: Agreement = match (first.piles == second.piles, first.firings == second.firings) {
+    _ if first.is_settled and second.is_settled => :settled_alike
+    (true, true) => :level
+    (true, false) => :same_piles
+    (false, _) => :apart
+  }
+
+  Comparison { first, second, agreement }
+}
+
+fn Table.attempt(self, order: [Int]) -> Attempt {
+  var table = Table { ..self, firings: List.filled(@piles.size, 0) }
+  for dot in order {
+    if not table.can_fire(dot) { break }
+    table.fire(dot)
+  }
+
+  played = table.firings.sum()
+  Attempt {
+    played,
+    mistake: if played < order.size { table.refusal(order[played]) } else { none },
+    piles: table.piles,
+    firings: table.firings,
+    is_settled: table.ready().is_empty(),
+  }
+}
+
 // Plays one dot at a time, until the game settles or repeats.
 pub fn Table.forecast(self) -> Forecast {
   var table = self, seen = Set<List<Int>>()
@@ -121,4 +152,16 @@ pub fn Table.picked(self, pick: Pick) -> Int {
     :ready(choice) => if @ready().is_empty() { choice } else { @ready()[choice % @ready().size] }
     :exactly(dot) => dot
   }
+}
+
+// Returns the dots that a child picks in turn. The child carries on after a mistake.
+pub fn Table.order(self, picks: [Pick]) -> List<Int> {
+  var table = self, order = List<Int>()
+  for pick in picks {
+    dot = table.picked(pick)
+    if table.can_fire(dot) { table.fire(dot) }
+    order.push(dot)
+  }
+
+  order
 }
