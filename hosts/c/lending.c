@@ -1,0 +1,109 @@
+// Holds on to the lent piles and firings through every call that isn't a move or an undo.
+#include "chips.h"
+#include "expect.h"
+
+enum { DOT_COUNT = 4 };
+
+// Dots 0, 1 and the drain 2 are in a row, and dot 3 has no links.
+static const chips_LinkSlice row = {(const chips_Link[]){{.a = 0, .b = 1}, {.a = 1, .b = 2}}, 2};
+
+// What the game lent, and a copy of what that said.
+typedef struct {
+  chips_IntSlice piles, firings;
+  int64_t piles_then[DOT_COUNT], firings_then[DOT_COUNT];
+} Loan;
+
+static Loan borrow(const chips_Game *game) {
+  Loan loan = {.piles = chips_Game_piles(game), .firings = chips_Game_firings(game)};
+  memcpy(loan.piles_then, loan.piles.data, sizeof loan.piles_then);
+  memcpy(loan.firings_then, loan.firings.data, sizeof loan.firings_then);
+  return loan;
+}
+
+// Freed memory often still looks right, so this also asks that the game holds the same blocks.
+static bool lasts(const Loan *loan, const chips_Game *game) {
+  return chips_Game_piles(game).data == loan->piles.data &&
+         chips_Game_firings(game).data == loan->firings.data &&
+         are_equal(loan->piles, (chips_IntSlice){loan->piles_then, DOT_COUNT}) &&
+         are_equal(loan->firings, (chips_IntSlice){loan->firings_then, DOT_COUNT});
+}
+
+static void test_refused_calls(chips_Game *game) {
+  Loan loan = borrow(game);
+  const int64_t additions[][2] = {{DOT_COUNT, 1}, {0, -1}, {0, INT64_MAX}};
+  for (int at = 0; at < 3; at++) {
+    EXPECT(chips_Game_add(game, additions[at][0], additions[at][1]).kind == chips_NothingOrBadInput_failed);
+    EXPECT(lasts(&loan, game));
+  }
+
+  const uint8_t reasons[] = {
+    [1] = chips_Refusal_short_by, [2] = chips_Refusal_drain,
+    [3] = chips_Refusal_no_links, [4] = chips_Refusal_no_such_dot,
+  };
+
+  for (int dot = 1; dot <= DOT_COUNT; dot++) {
+    chips_NothingOrRefusal fired = chips_Game_fire(game, dot);
+    EXPECT(fired.kind == chips_NothingOrRefusal_failed && fired.failed.kind == reasons[dot]);
+    EXPECT(lasts(&loan, game));
+  }
+}
+
+static void test_calls_that_do_nothing(chips_Game *game) {
+  Loan loan = borrow(game);
+  EXPECT(chips_Game_add(game, 0, 0).kind == chips_NothingOrBadInput_ok && lasts(&loan, game));
+
+  chips_Avalanche avalanche = chips_Game_run_avalanche(game, chips_Game_is_settled(game) ? 100 : 0);
+  EXPECT(avalanche.waves.size == 0 && lasts(&loan, game));
+  chips_drop_Avalanche(&avalanche);
+  EXPECT(lasts(&loan, game));
+
+  if (chips_Game_is_settled(game)) {
+    chips_IntList wave = chips_Game_fire_wave(game);
+    chips_drop_IntList(&wave);
+    EXPECT(lasts(&loan, game));
+  }
+
+  if (chips_Game_move_count(game) == 0) EXPECT(!chips_Game_undo(game) && lasts(&loan, game));
+}
+
+static void test_questions(const chips_Game *game) {
+  Loan loan = borrow(game);
+  chips_IntList ready = chips_Game_ready_dots(game);
+  chips_Comparison comparison = chips_Game_compare(game, SLICE(ready), INTS(0, 0, 1, 3));
+  chips_ForecastOrOverflow forecast = chips_Game_forecast(game);
+  EXPECT(forecast.kind == chips_ForecastOrOverflow_ok && !chips_Game_repeats(game).is_some);
+
+  // This is how a caller changes the drawing, and keeps the counters.
+  chips_GameOrBadInput redrawn = chips_Game_new(loan.piles, row, INTS(0));
+  EXPECT(redrawn.kind == chips_GameOrBadInput_ok);
+  EXPECT(chips_Game_add(&redrawn.ok, 1, 1).kind == chips_NothingOrBadInput_ok);
+
+  chips_drop_IntList(&ready);
+  chips_drop_Comparison(&comparison);
+  chips_drop_Forecast(&forecast.ok);
+  chips_drop_Game(&redrawn.ok);
+  EXPECT(lasts(&loan, game));
+}
+
+static void test_all(chips_Game *game) {
+  test_refused_calls(game);
+  test_calls_that_do_nothing(game);
+  test_questions(game);
+}
+
+int main(void) {
+  chips_GameOrBadInput made = chips_Game_new(INTS(0, 0, 0, 5), row, INTS(2));
+  EXPECT(made.kind == chips_GameOrBadInput_ok);
+  chips_Game *game = &made.ok;
+  test_all(game);  // It's settled, with nothing to undo.
+
+  EXPECT(chips_Game_add(game, 0, 1).kind == chips_NothingOrBadInput_ok);
+  test_all(game);  // Dot 0 is ready.
+
+  EXPECT(chips_Game_fire(game, 0).kind == chips_NothingOrRefusal_ok);
+  test_all(game);  // It has settled again.
+
+  EXPECT(chips_Game_undo(game));
+  test_all(game);
+  chips_drop_Game(game);
+}
