@@ -12,6 +12,8 @@
 5. Undo puts everything back as it was, and a move that's refused changes nothing.
 6. The reason that's given for a refusal is true.
 7. Every call ends. A forecast gives an answer whenever the counters times the dots come to at most 2^63 - 1.
+8. The piles and firings that a C caller was lent last until the next move or undo.
+9. Running out of memory inside `chips_TRY` doesn't end the C program.
 
 ## Other rules
 - Two links between the same dots count as two, and each carries a counter.

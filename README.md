@@ -47,9 +47,17 @@ Dots are numbered from 0, and a drain's pile is what it has swallowed. Each name
 | `forecast()` | Says whether the game settles, and with which piles and counts, or goes on forever. It doesn't have to wait for a repeat. |
 | `compare(first, second)` | Plays two orders from the current position, and returns each one's piles, counts and first mistake, and whether they agree. It makes no move. |
 
-`piles` and `firings` lend you their numbers until the next move or undo. Free any other result that holds a list with its `chips_drop_` function. Use a game on one thread at a time.
+`piles` and `firings` lend you their numbers until the next move or undo, or until the game is freed or lost. They last through a call that's refused or does nothing. Free any other result that holds a list with its `chips_drop_` function. Use a game on one thread at a time.
 
-Bad dots and counts come back as failures. Counters, and each dot's firings, can number up to 2^63 - 1. Running out of memory ends the process, unless the call is inside `chips_TRY`. Each move keeps 16 bytes a dot for undo, and each wave takes about as much while an avalanche runs, so on a huge drawing, take a long avalanche a few hundred waves at a time. 20,000 counters in the middle of a 101 by 101 grid take 17,124 waves, which ran in about 2 s and 50 MB, and were forecast in 0.3 s.
+Bad dots and counts come back as failures. Counters, and each dot's firings, can number up to 2^63 - 1. Each move keeps 16 bytes a dot for undo, and each wave takes about as much while an avalanche runs, so on a huge drawing, take a long avalanche a few hundred waves at a time. 20,000 counters in the middle of a 101 by 101 grid take 17,124 waves, which ran in about 2 s and 50 MB, and were forecast in 0.3 s.
+
+### If memory runs out
+That aborts the process, unless the call is inside `chips_TRY(heap, call)`, which then gives `chips_OUT_OF_MEMORY`. Your program survives, but the game may not, so keep your own copy of the piles if you'd want to begin again from them.
+
+| The heap | What's left |
+|-|-|
+| A `chips_Heap` that you use for all of that game's calls, including `new` and the drops | Whichever call it was, the game is lost, with its undo history, its lent numbers and every result that you hadn't freed. Their memory has been freed, so don't read or drop them. Later calls with that heap give `chips_HEAP_LOST`, until you zero it for a new game. Games in other heaps carry on. |
+| `NULL` | After `add`, `fire`, `fire_wave` or `run_avalanche`, the game is lost, so don't use or drop it. After `new`, `ready_dots`, `forecast` or `compare`, it's as it was. Either way, some memory leaks. |
 
 ## What's proved
 These hold for every network and every sequence of calls.

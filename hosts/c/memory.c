@@ -1,0 +1,185 @@
+// Runs each call out of memory at each of its allocations, and checks what README.md says is left.
+#include <signal.h>
+#include <sys/resource.h>
+#include <sys/wait.h>
+#include <unistd.h>
+#include "chips.h"
+#include "expect.h"
+
+// ---- An allocator that runs dry when it's told to ----
+
+enum { NO_LIMIT = -1, MOST_BLOCKS = 4096 };
+static long allocations_left = NO_LIMIT;
+static void *blocks[MOST_BLOCKS];
+static size_t block_count;
+
+static size_t find_block(void *block) {
+  size_t at = 0;
+  while (at < block_count && blocks[at] != block) at++;
+  EXPECT(at < block_count);
+  return at;
+}
+
+static void *resize(void *block, size_t size) {
+  if (allocations_left == 0) return NULL;
+  if (allocations_left > 0) allocations_left--;
+  size_t at = block ? find_block(block) : block_count++;
+  EXPECT(at < MOST_BLOCKS);
+  return blocks[at] = realloc(block, size);
+}
+
+static void *allocate(size_t size) { return resize(NULL, size); }
+
+static void *allocate_zeros(size_t size) {
+  void *block = allocate(size);
+  return block ? memset(block, 0, size) : NULL;
+}
+
+static void release(void *block) {
+  if (!block) return;
+  size_t at = find_block(block);
+  blocks[at] = blocks[--block_count];
+  free(block);
+}
+
+// ---- A game, and the calls to try on it ----
+
+// A row of dots whose first is a drain.
+enum { DOT_COUNT = 8 };
+static int64_t piles[DOT_COUNT] = {0, 3, 2};
+static chips_Link links[DOT_COUNT - 1];
+
+static chips_Game begin(void) {
+  chips_GameOrBadInput made = chips_Game_new(
+    (chips_IntSlice){piles, DOT_COUNT}, (chips_LinkSlice){links, DOT_COUNT - 1}, INTS(0));
+  EXPECT(made.kind == chips_GameOrBadInput_ok);
+  EXPECT(chips_Game_fire(&made.ok, 1).kind == chips_NothingOrRefusal_ok);
+  return made.ok;
+}
+
+// Checks that a game from `begin` is as it was, and can still be played. Then it frees the game.
+static void finish(chips_Game *game) {
+  chips_IntSlice first_four = {chips_Game_piles(game).data, 4};
+  EXPECT(HOLDS(first_four, 1, 1, 3, 0) && chips_Game_move_count(game) == 1);
+  EXPECT(chips_Game_fire(game, 2).kind == chips_NothingOrRefusal_ok);
+  EXPECT(chips_Game_undo(game) && chips_Game_undo(game));
+  EXPECT(are_equal(chips_Game_piles(game), (chips_IntSlice){piles, DOT_COUNT}));
+  chips_drop_Game(game);
+}
+
+// These are all of the calls that allocate. Those from ADD on edit the game.
+typedef enum { NEW, READY_DOTS, FORECAST, COMPARE, ADD, FIRE, FIRE_WAVE, RUN_AVALANCHE, CALL_COUNT } Call;
+
+static void make(Call call, chips_Game *game) {
+  if (call == NEW) {
+    chips_Game other = begin();
+    chips_drop_Game(&other);
+  } else if (call == READY_DOTS || call == FIRE_WAVE) {
+    chips_IntList dots = call == READY_DOTS ? chips_Game_ready_dots(game) : chips_Game_fire_wave(game);
+    EXPECT(HOLDS(dots, 2));
+    chips_drop_IntList(&dots);
+  } else if (call == FORECAST) {
+    chips_ForecastOrOverflow forecast = chips_Game_forecast(game);
+    EXPECT(forecast.kind == chips_ForecastOrOverflow_ok && forecast.ok.kind == chips_Forecast_settles);
+    chips_drop_Forecast(&forecast.ok);
+  } else if (call == COMPARE) {
+    chips_Comparison comparison = chips_Game_compare(game, INTS(2, 1), INTS(2, 1, 0));
+    EXPECT(comparison.agreement == chips_Agreement_level);
+    chips_drop_Comparison(&comparison);
+  } else if (call == ADD) {
+    EXPECT(chips_Game_add(game, 3, 1).kind == chips_NothingOrBadInput_ok);
+  } else if (call == FIRE) {
+    EXPECT(chips_Game_fire(game, 2).kind == chips_NothingOrRefusal_ok);
+  } else {
+    chips_Avalanche avalanche = chips_Game_run_avalanche(game, 100);
+    EXPECT(avalanche.ending.kind == chips_Ending_settled);
+    chips_drop_Avalanche(&avalanche);
+  }
+}
+
+// ---- The tests. Two of them return whether the call had enough memory. ----
+
+// With a heap, the game is lost and its memory is freed. A game in another heap carries on.
+static bool test_with_heap(Call call, long allocations) {
+  static chips_Game game, bystander;
+  chips_Heap heap = {0}, other_heap = {0};
+  EXPECT(chips_TRY(&other_heap, bystander = begin()) == chips_RETURNED);
+  EXPECT(chips_TRY(&heap, game = begin()) == chips_RETURNED);
+
+  allocations_left = allocations;
+  chips_TryStatus status = chips_TRY(&heap, make(call, &game));
+  allocations_left = NO_LIMIT;
+  if (status == chips_RETURNED) {
+    EXPECT(chips_TRY(&heap, chips_drop_Game(&game)) == chips_RETURNED);
+  } else {
+    EXPECT(status == chips_OUT_OF_MEMORY && heap.size == 0);
+    EXPECT(chips_TRY(&heap, chips_Game_undo(&game)) == chips_HEAP_LOST);
+
+    heap = (chips_Heap){0};
+    EXPECT(chips_TRY(&heap, game = begin()) == chips_RETURNED);
+    EXPECT(chips_TRY(&heap, finish(&game)) == chips_RETURNED);
+  }
+
+  EXPECT(chips_TRY(&other_heap, finish(&bystander)) == chips_RETURNED);
+  EXPECT(block_count == 0);
+  return status == chips_RETURNED;
+}
+
+// With no heap, the game is only lost if the call was editing it, and memory leaks.
+static bool test_without_heap(Call call, long allocations) {
+  static chips_Game game;
+  game = begin();
+
+  allocations_left = allocations;
+  chips_TryStatus status = chips_TRY(NULL, make(call, &game));
+  allocations_left = NO_LIMIT;
+  EXPECT(status == chips_RETURNED || status == chips_OUT_OF_MEMORY);
+  if (call < ADD) {
+    finish(&game);
+  } else if (status == chips_RETURNED) {
+    chips_drop_Game(&game);
+  }
+
+  if (status == chips_RETURNED) EXPECT(block_count == 0);
+  while (block_count > 0) release(blocks[0]);
+  return status == chips_RETURNED;
+}
+
+static void test_heap_limit(void) {
+  static chips_Game game;
+  chips_Heap heap = {.limit = 1 << 16};
+  EXPECT(chips_TRY(&heap, game = begin()) == chips_RETURNED);
+  EXPECT(chips_TRY(&heap, chips_Game_add(&game, DOT_COUNT - 1, 1000000)) == chips_RETURNED);
+  EXPECT(chips_TRY(&heap, chips_Game_run_avalanche(&game, 1000)) == chips_OUT_OF_MEMORY);
+  EXPECT(block_count == 0);
+}
+
+static void test_without_try(void) {
+  pid_t child = fork();
+  if (child == 0) {
+    setrlimit(RLIMIT_CORE, &(struct rlimit){0});
+    close(STDERR_FILENO);
+    allocations_left = 0;
+    begin();
+    _exit(0);
+  }
+
+  int status;
+  EXPECT(waitpid(child, &status, 0) == child && WIFSIGNALED(status) && WTERMSIG(status) == SIGABRT);
+}
+
+int main(void) {
+  static const chips_Allocator allocator = {allocate, allocate_zeros, resize, release};
+  chips_use_allocator(&allocator);
+  for (int dot = 0; dot < DOT_COUNT - 1; dot++) links[dot] = (chips_Link){.a = dot, .b = dot + 1};
+
+  for (Call call = 0; call < CALL_COUNT; call++) {
+    long with_heap = 0, without_heap = 0;
+    while (!test_with_heap(call, with_heap)) with_heap++;
+    while (!test_without_heap(call, without_heap)) without_heap++;
+    EXPECT(with_heap > 0 && without_heap > 0);
+  }
+
+  test_heap_limit();
+  test_without_try();
+}
