@@ -42,11 +42,6 @@ pub fn of(start: Position) -> Forecast fails Overflow {
     // The answer can only change when a dot fires for the first time.
     unfired = now.firings.count(count => count == 0)
     if unfired != checked_when_unfired and has_whole_piece_fired(now) { return :forever }
-    proof if unfired == checked_when_unfired {
-      tardos.same_unfired(now.network.links, checked, now.firings)
-    }
-
-    prove all_reach_unfired(now.network.links, now.firings)
     checked_when_unfired = unfired
     spec checked = now.firings
     proof tardos.counts_are_bounded(now.network.links, now.placed, now.firings)

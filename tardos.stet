@@ -1,7 +1,7 @@
 // Tardos's bound, which says that no dot can fire much more often than its neighbors. So counts
 // stay small for as long as each piece of the drawing has a dot that hasn't fired.
 import ./network { Link }
-import ./rules { Region, all_reach_unfired, gain, is_at_most, is_closed, item, pile_after }
+import ./rules { Region, all_reach_unfired, gain, is_closed, item, pile_after }
 
 // Returns whether these firings leave no pile negative, on a drawing that has just these dots.
 pub spec fn is_affordable(links: [Link], placed: [Int], firings: [Int]) -> Bool {
@@ -24,17 +24,6 @@ pub proof fn counts_are_bounded(links: [Link], placed: [Int], firings: [Int]) {
     prove firings.count(count => count <= 0) > 0
     climb(links, placed, firings, 0)
   }
-}
-
-// Counts only rise, so if as many dots are unfired as before, they're the same dots.
-pub proof fn same_unfired(links: [Link], before: [Int], after: [Int]) {
-  require is_at_most(before, after), every count in before { count >= 0 }
-  require before.count(count => count == 0) == after.count(count => count == 0)
-  require all_reach_unfired(links, before)
-
-  claim all_reach_unfired(links, after)
-
-  prove every dot in 0..before.size { before[dot] != 0 or after[dot] == 0 }
 }
 
 // Raises a level from 0 by the number of counters at a time. Each step takes in another dot, until
@@ -80,12 +69,6 @@ proof fn outflow_is_limited(links: [Link], placed: [Int], firings: [Int], level:
   claim links.sum(link => outflow(link, firings, level)) <= placed.sum()
 
   outflow_is_lost(links, firings, level)
-  sum_le(
-    range_list(0, firings.size),
-    dot => loss(links, firings, level, dot),
-    dot => item(placed, dot),
-  )
-  prove range_list(0, firings.size).sum(dot => item(placed, dot)) == placed.sum()
 }
 
 // Returns how many counters a dot is down by, if it's above the level.
