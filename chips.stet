@@ -230,5 +230,5 @@ fn Game.move_to(edit self, take next: Position) {
 }
 
 pub spec fn Game.is_one_move_after(self, before: Game) -> Bool {
-  identical(@past, before.past + [before.now])
+  identical(@past, before.past + [before.now]) and @move_count() == before.move_count() + 1
 }
