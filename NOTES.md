@@ -3,6 +3,7 @@
 - **Does a dot with no links fire?** It always holds "one counter for each of its links", so a stray dot would keep every game going forever. Here it never fires, and keeps its counters.
 - **What is a link from a dot to itself?** Here it's one link. It asks for one counter, which comes straight back. Some books count it twice.
 - **Is a position a repeat if counters were added in between?** Here it isn't, even if the drains have swallowed as many as were added. So a repeat always means that the game goes on forever.
+- **Must an endless game be recognized however many counters it has?** Here only while the counters times the dots come to at most 2^63 - 1. Past that, the forecast may fail with `too_many_firings`, as it does for 2^63 - 1 counters on the last of three dots in a row.
 
 ## What must always hold
 1. A dot fires only when it holds at least one counter for each of its links, and then it sends one along each. A drain never fires.
@@ -19,6 +20,7 @@
 - Two links between the same dots count as two, and each carries a counter.
 - Counters that are put on a drain are swallowed at once. Naming a drain twice is the same as naming it once.
 - A drain is refused as `drain`, even if it has no links. Any other dot with no links is refused as `no_links`, whatever it holds.
+- If several things are wrong with a drawing or with counters, the failure names just one of them.
 - Undo takes back one call that added counters or fired something. A call that did neither isn't a move. There's no redo.
 - A whole avalanche is one move. It looks for repeats among its own waves and its start, while `repeats` looks at the positions between moves.
 - In a comparison, a child's mistake isn't an error. That order is played up to the mistake, and compared as it stands there.

@@ -65,16 +65,21 @@ These hold for every network and every sequence of calls.
 - **Conservation.** No pile is negative, and the piles, with what the drains have swallowed, add up to what was put down.
 - **Order doesn't matter.** If one order settles a game, no legal order fires any dot more often, and each one that settles it has the same piles and firing counts.
 - **Endless means endless.** If the library reports a repeat or forecasts `forever`, no order settles the game. If it forecasts an outcome, every order ends there. `repeats` finds the latest match among all the positions that undo could go back to.
-- **Undo** restores the whole game as it was before the last move, and a move that's refused changes nothing.
-- **Reports are true.** An avalanche's waves follow from each other by the rules, and its counts and its ending match them. A comparison plays each order exactly as far as it's legal, and its piles, counts and agreement match that.
-- No index is out of range, and no sum overflows. That a dot's count in a game stays below 2^63 is checked on each firing.
+- **A forecast gives an answer** if the number of counters, with those that were swallowed, times the number of dots is at most 2^63 - 1. Past that it may fail with `too_many_firings`, even for an endless game, but never for one that settles with counts that fit.
+- **Undo** restores the whole game as it was before the last move, and a move that's refused changes nothing. `move_count` goes up by one with each move, and down by one with each undo.
+- **Reasons are true.** `fire` and a comparison give the one reason that fits a dot, and `short_by` is exactly what it lacks. `new` and `add` accept all valid input, and otherwise name something that's really wrong.
+- **Reports are true.** An avalanche's waves follow from each other by the rules, it stops at its first repeat, and its counts and its ending match them. A comparison plays each order exactly as far as it's legal, and its piles, counts and agreement match that.
+- **Every call ends,** with no index out of range and no sum overflowing. The one panic that's left is for a move that would take a dot's firing count past 2^63 - 1, which is checked on each firing.
+
+The proofs are about the Stet source, and stop at the C interface. They suppose that there's enough memory, and don't say how long a call takes.
 
 ## What's only tested
-- That `forecast` comes to an answer, and how fast. It's proved to fail with `too_many_firings` only if the game can't settle within that limit. That it says `forever` of an endless game, and doesn't fail, is tested. With an astronomical pile it may fail there too.
-- That an avalanche stops at its first repeat, and which reason is given for a refusal.
-- The C interface, which the programs in hosts/c call under the address and undefined-behavior sanitizers.
+- How fast `forecast` is. The tests give it piles of up to 2^63 - 1 on small drawings, and 20,000 counters on a large one.
+- The C interface, which the programs in hosts/c and the sample above call under the address and undefined-behavior sanitizers. Those watch the C code and the blocks that the library allocates, but not the library's own reads and writes.
+- That the lent piles and firings last through refused calls, calls that do nothing and questions (hosts/c/lending.c).
+- What's left after memory runs out. hosts/c/memory.c fails each allocation of each call in turn on one small game, with a heap and without.
 
-Generated games also check the moves, avalanches, forecasts and comparisons against a plain model, in model.tests.
+Generated games also check the library against a plain model, in model.tests. They mix adds, firings, waves, avalanches, undos, forecasts and comparisons, with mistakes among them, and check `repeats` after each.
 
 ## Where things are
-chips.stet has the exports and undo. network.stet holds the drawing, and position.stet moves the counters. avalanche.stet, forecast.stet and comparison.stet build on those. rules.stet states the rules for the proofs, lemmas.stet has the mathematics, and proved.stet has the laws about several calls. [NOTES.md](NOTES.md) has the choices made where the spec is silent.
+chips.stet has the exports and undo. network.stet holds the drawing, and position.stet moves the counters. avalanche.stet, forecast.stet and comparison.stet build on those. rules.stet states the rules for the proofs, lemmas.stet and tardos.stet have the mathematics, and proved.stet has the laws about several calls. [NOTES.md](NOTES.md) has the choices made where the spec is silent.
