@@ -52,10 +52,18 @@ test "a huge pile that drains away doesn't hide an endless piece" {
   expect Game(piles, path(3) + ring(3, first: 3), [2]).forecast() == :forever
 }
 
-test "with more counters than that, an endless game may be forecast or be too large to count" {
-  most = Int.max_value()
-  expect Game([most, 0, 0], path(3), []).forecast() == :forever
-  expect Game([0, 0, most], path(3), []).forecast() fails Overflow.too_many_firings
+test "an endless game is forecast though its counts would be too large, from either end of a row" {
+  (dot_count, count) = each((3, Int.max_value()), (100, 999_999_999_999_999_999))
+  var piles = List.filled(dot_count, 0)
+  piles[each(0, dot_count - 1)] = count
+  expect Game(piles, path(dot_count), []).forecast() == :forever
+}
+
+test "a pile that's too large to count as it drains doesn't hide an endless piece" {
+  huge = Int.max_value() - 3
+  links = path(3) + ring(3, first: 3)
+  expect Game([huge, 0, 0, 0, 1, 2], links, [2]).forecast() == :forever
+  expect Game([huge, 0, 0, 0, 0, 3], links, [2]).forecast() fails Overflow.too_many_firings
 }
 
 // This is more than a sketch's links can hold at rest, and little enough to be forecast.
