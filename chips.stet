@@ -8,7 +8,7 @@ must terminate
 
 import ./avalanche { Avalanche }
 import ./comparison { Comparison }
-import ./forecast { Forecast, Overflow, is_beyond_counting, is_countable }
+import ./forecast { Forecast, Overflow, has_countable_links, is_beyond_counting, is_countable }
 import ./network { BadInput, Link, Network, is_stray }
 import ./position { Position, Refusal }
 import ./rules { item, link_count, links_between, may_fire }
@@ -107,6 +107,10 @@ export fn Game.repeats(self) -> Int? {
 export fn Game.forecast(self) -> Forecast fails Overflow {
   claim if succeeds { result.is_true_of(@now) } else { is_beyond_counting(@now) }
   claim if is_countable(@piles()) { succeeds }
+  claim if @now.is_endless() and has_countable_links(@now.network) {
+    succeeds and result is :forever
+  }
+
   claim never panics
 
   forecast.of(@now)

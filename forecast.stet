@@ -1,6 +1,7 @@
 // Finds out how a game ends without recording its waves, and without waiting for a repeat, which
 // can take longer than a lifetime on a drawing of a few hundred dots.
 import ./lemmas
+import ./network { Network }
 import ./position { Position }
 import ./rules { Plan, all_reach_unfired, is_at_most, is_unavoidable, pile_after, settles }
 import ./tardos
@@ -23,6 +24,7 @@ pub type Overflow = too_many_firings
 pub fn of(start: Position) -> Forecast fails Overflow {
   claim if succeeds { result.is_true_of(start) } else { is_beyond_counting(start) }
   claim if is_countable(start.piles) { succeeds }
+  claim if start.is_endless() and has_countable_links(start.network) { succeeds }
   claim terminates
 
   var now = start, checked_when_unfired = -1
@@ -112,3 +114,9 @@ pub spec fn is_beyond_counting(start: Position) -> Bool {
 
 // Returns whether the number of counters times the number of dots fits in an Int.
 pub spec fn is_countable(piles: [Int]) -> Bool { piles.sum() * piles.size <= Int.max_value() }
+
+// Returns whether the ends of the links times the number of dots fit in an Int, as they do with
+// two billion links and two billion dots.
+pub spec fn has_countable_links(network: Network) -> Bool {
+  2 * network.links.size * network.size() <= Int.max_value()
+}

@@ -87,6 +87,20 @@ test "a large pile makes a game endless just if it's on a dot that can fire but 
   }
 }
 
+// With a sketch's own counters, two of these can come to all that a game may have.
+type HugePile = Int where 1 << 61 <= it <= (Int.max_value() - 30) / 2
+
+test "a game with huge piles is forecast to go on forever just if it does" (
+  sketch: Sketch,
+  heaps: [(SmallDot, HugePile); 2],
+) {
+  var game = sketch.game(), table = sketch.table()
+  is_endless = heaps.any(((dot, _)) => table.is_sealed_in(dot)) or table.forecast() == :forever
+  for (dot, count) in heaps { game.add(dot, count) }
+  says_forever = (game.forecast() == :forever) catch :too_many_firings { false }
+  expect says_forever == is_endless
+}
+
 test "a forecast agrees with playing until the game settles or repeats" (
   sketch: Sketch,
   opening: [SmallDot; 4],
