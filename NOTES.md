@@ -3,7 +3,6 @@
 - **Does a dot with no links fire?** It always holds "one counter for each of its links", so a stray dot would keep every game going forever. Here it never fires, and keeps its counters.
 - **What is a link from a dot to itself?** Here it's one link. It asks for one counter, which comes straight back. Some books count it twice.
 - **Is a position a repeat if counters were added in between?** Here it isn't, even if the drains have swallowed as many as were added. So a repeat always means that the game goes on forever.
-- **Must an endless game be recognized however many counters it has?** Here only while the counters times the dots come to at most 2^63 - 1. Past that, the forecast may fail with `too_many_firings`, as it does for 2^63 - 1 counters on the last of three dots in a row.
 
 ## What must always hold
 1. A dot fires only when it holds at least one counter for each of its links, and then it sends one along each. A drain never fires.
@@ -12,7 +11,7 @@
 4. We're never told that a game goes on forever when it could settle, or that it settles when it can't.
 5. Undo puts everything back as it was, and a move that's refused changes nothing.
 6. The reason that's given for a refusal is true.
-7. Every call ends. A forecast gives an answer whenever the counters times the dots come to at most 2^63 - 1.
+7. Every call ends. A forecast recognizes every endless game, and only fails for one that settles with a firing count past 2^63 - 1.
 8. The piles and firings that a C caller was lent last until the next move or undo.
 9. Running out of memory inside `chips_TRY` doesn't end the C program.
 

@@ -65,7 +65,7 @@ These hold for every network and every sequence of calls.
 - **Conservation.** No pile is negative, and the piles, with what the drains have swallowed, add up to what was put down.
 - **Order doesn't matter.** If one order settles a game, no legal order fires any dot more often, and each one that settles it has the same piles and firing counts.
 - **Endless means endless.** If the library reports a repeat or forecasts `forever`, no order settles the game. If it forecasts an outcome, every order ends there. `repeats` finds the latest match among all the positions that undo could go back to.
-- **A forecast gives an answer** if the number of counters, with those that were swallowed, times the number of dots is at most 2^63 - 1. Past that it may fail with `too_many_firings`, even for an endless game, but never for one that settles with counts that fit.
+- **A forecast gives an answer** on any drawing of up to two billion dots and two billion links. An endless game is forecast as `forever`, however many counters it has. The one failure, `too_many_firings`, means that the game settles, but only after some dot has fired more than 2^63 - 1 times. That takes a game whose counters, with those that were swallowed, times its dots come to more than 2^63 - 1.
 - **Undo** restores the whole game as it was before the last move, and a move that's refused changes nothing. `move_count` goes up by one with each move, and down by one with each undo.
 - **Reasons are true.** `fire` and a comparison give the one reason that fits a dot, and `short_by` is exactly what it lacks. `new` and `add` accept all valid input, and otherwise name something that's really wrong.
 - **Reports are true.** An avalanche's waves follow from each other by the rules, it stops at its first repeat, and its counts and its ending match them. A comparison plays each order exactly as far as it's legal, and its piles, counts and agreement match that.
@@ -82,4 +82,4 @@ The proofs are about the Stet source, and stop at the C interface. They suppose 
 Generated games also check the library against a plain model, in model.tests. They mix adds, firings, waves, avalanches, undos, forecasts and comparisons, with mistakes among them, and check `repeats` after each.
 
 ## Where things are
-chips.stet has the exports and undo. network.stet holds the drawing, and position.stet moves the counters. avalanche.stet, forecast.stet and comparison.stet build on those. rules.stet states the rules for the proofs, lemmas.stet and tardos.stet have the mathematics, and proved.stet has the laws about several calls. [NOTES.md](NOTES.md) has the choices made where the spec is silent.
+chips.stet has the exports and undo. network.stet holds the drawing, and position.stet moves the counters. avalanche.stet, forecast.stet and comparison.stet build on those. rules.stet states the rules for the proofs, lemmas.stet, tardos.stet and trapping.stet have the mathematics, and proved.stet has the laws about several calls. [NOTES.md](NOTES.md) has the choices made where the spec is silent.

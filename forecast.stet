@@ -5,6 +5,7 @@ import ./network { Network }
 import ./position { Position }
 import ./rules { Plan, all_reach_unfired, is_at_most, is_unavoidable, pile_after, settles }
 import ./tardos
+import ./trapping
 
 // What a game's piles and firing counts will be once it has settled.
 pub data Outcome { piles: List<Int>, firings: List<Int> }
@@ -15,16 +16,55 @@ pub type Forecast =
   // No order ends.
   | forever
 
-// Some dot would fire more than 2^63 - 1 times. It can only happen if the number of counters times
-// the number of dots is more than that too.
+// The game settles, but some dot would fire more than 2^63 - 1 times. It can only happen if the
+// number of counters times the number of dots is more than that too.
 pub type Overflow = too_many_firings
 
-// Plays on until the game settles, or every dot in some connected piece has fired. One of those has
-// to happen, since a dot that fired forever would make all of its neighbors do so too.
 pub fn of(start: Position) -> Forecast fails Overflow {
   claim if succeeds { result.is_true_of(start) } else { is_beyond_counting(start) }
   claim if is_countable(start.piles) { succeeds }
   claim if start.is_endless() and has_countable_links(start.network) { succeeds }
+  claim terminates
+
+  play_out(start) catch overflow {
+    if not goes_on_forever(start) { fail overflow }
+    :forever
+  }
+}
+
+// Decides whether a game is endless by playing with few counters, however many it has. Counters
+// that can reach a drain, or are on a dot with no links, always come to rest, so they're left out.
+fn goes_on_forever(start: Position) -> Bool fails Overflow {
+  claim if succeeds { result == start.is_endless() }
+  claim if has_countable_links(start.network) { succeeds }
+
+  network = start.network
+  never_fires = List.filled_by(network.size(), dot => {
+    network.is_drain[dot] or network.neighbors[dot].is_empty()
+  })
+
+  spec sinks = never_fires
+  comes_to_rest = network.spread(never_fires)
+  trapped = start.restarted_without(comes_to_rest)
+  proof trapping.only_piles_matter(start)
+  proof trapping.only_trapped_counters_matter(
+    network, start.piles, trapped.piles, sinks, comes_to_rest,
+  )
+
+  // A dot at rest holds fewer counters than it has links, and each link has two ends.
+  if trapped.total > 2 * network.links.size {
+    proof trapping.too_many_never_settle(network, trapped.piles, comes_to_rest)
+    return true
+  }
+
+  play_out(trapped) is :forever
+}
+
+// Plays on until the game settles, or every dot in some connected piece has fired. One of those has
+// to happen, since a dot that fired forever would make all of its neighbors do so too.
+fn play_out(start: Position) -> Forecast fails Overflow {
+  claim if succeeds { result.is_true_of(start) } else { is_beyond_counting(start) }
+  claim if is_countable(start.piles) { succeeds }
   claim terminates
 
   var now = start, checked_when_unfired = -1

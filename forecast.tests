@@ -115,3 +115,9 @@ test "a forecast agrees with playing until the game settles or repeats" (
 
   expect game.forecast() == table.forecast()
 }
+
+test "trapped counters alone decide whether a game is endless" (sketch: Sketch) {
+  table = sketch.table()
+  start = Position(Frozen.of(Network(table.piles.size, table.links, table.drains)), table.piles)
+  expect goes_on_forever(start) == (table.forecast() == :forever)
+}

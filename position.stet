@@ -37,7 +37,7 @@ pub type Position {
   pub readonly piles: List<Int>,
   // How often each dot has fired.
   pub readonly firings: List<Int>,
-  total: Int,
+  pub readonly total: Int,
 }
   claim @piles.size == @network.size()
     and @firings.size == @piles.size
@@ -81,6 +81,22 @@ pub fn Position.restarted(self) -> Position {
   claim every count in result.firings { count == 0 }
 
   Position { ..self, placed: proof_only(@piles), firings: List.filled(@piles.size, 0) }
+}
+
+// Returns a new game with the same piles, except that the marked dots are empty.
+pub fn Position.restarted_without(self, marks: [Bool]) -> Position {
+  proved require marks.size == @piles.size
+  claim identical(result.network, @network) and result.placed == result.piles
+  claim every dot, pile in result.piles {
+    pile == if marks[dot] { 0 } else { @piles[dot] }
+  }
+
+  var piles = @piles, total = @total
+  for dot, is_marked in marks {
+    if is_marked { total -= replace(edit piles[dot], 0) }
+  }
+
+  Position { ..self, placed: proof_only(piles), piles, firings: List.filled(piles.size, 0), total }
 }
 
 // Returns why a dot can't fire, or none if it can.

@@ -107,6 +107,21 @@ static void test_forecast(void) {
   chips_drop_Game(&game);
 }
 
+static void test_forecast_of_a_huge_pile(void) {
+  chips_Game game = triangle_game(INTS(0, 0, INT64_MAX), no_drains);
+  chips_ForecastOrOverflow forecast = chips_Game_forecast(&game);
+  EXPECT(forecast.kind == chips_ForecastOrOverflow_ok && forecast.ok.kind == chips_Forecast_forever);
+  chips_drop_Forecast(&forecast.ok);
+  chips_drop_Game(&game);
+
+  // The triangle's first two links make a row, which drains at one end.
+  chips_GameOrBadInput made =
+    chips_Game_new(INTS(INT64_MAX, 0, 0), (chips_LinkSlice){triangle.data, 2}, INTS(2));
+  EXPECT(made.kind == chips_GameOrBadInput_ok);
+  EXPECT(chips_Game_forecast(&made.ok).kind == chips_ForecastOrOverflow_failed);
+  chips_drop_Game(&made.ok);
+}
+
 static void test_comparison(void) {
   chips_Game game = triangle_game(INTS(2, 2, 0), INTS(2));
   chips_Comparison comparison = chips_Game_compare(&game, INTS(0, 1), INTS(1, 0, 2));
@@ -126,5 +141,6 @@ int main(void) {
   test_repeat();
   test_avalanche();
   test_forecast();
+  test_forecast_of_a_huge_pile();
   test_comparison();
 }

@@ -1,0 +1,257 @@
+// Whether a game is endless depends only on its trapped counters, which are those in a piece of the
+// drawing that has links but no drain. This file is only here for its proofs.
+import ./lemmas { gains_subtract, minus }
+import ./network { Link, Network }
+import ./position { Position }
+import ./rules {
+  Plan, Region, gain, is_at_most, is_closed, item, link_count, may_fire, never_settles, pile_after,
+  settles,
+}
+
+pub spec fn never_fires(network: Network, dot: Int) -> Bool {
+  network.is_drain.get(dot) == true or link_count(network.links, dot) == 0
+}
+
+// The firings that a game has already had don't affect whether it can settle.
+pub proof fn only_piles_matter(now: Position) {
+  spec network = now.network
+
+  claim now.is_endless() == never_settles(network, now.piles)
+
+  if now.is_endless() {
+    prove every rest: Plan { not settles(network, now.piles, rest.firings) } by {
+      if settles(network, now.piles, rest.firings) {
+        whole = Plan {
+          firings: range_list(0, now.piles.size).map(dot => now.firings[dot] + rest.firings[dot]),
+        }
+
+        prove minus(whole.firings, now.firings) == rest.firings
+        settles_from_here(now, whole)
+      }
+    }
+  } else {
+    prove every whole: Plan {
+      if settles(network, now.placed, whole.firings) { not never_settles(network, now.piles) }
+    } by {
+      settles_from_here(now, whole)
+      rest = Plan { firings: minus(whole.firings, now.firings) }
+      prove settles(network, now.piles, rest.firings)
+    }
+  }
+}
+
+proof fn settles_from_here(now: Position, whole: Plan) {
+  require is_at_most(now.firings, whole.firings)
+
+  spec rest = minus(whole.firings, now.firings)
+  claim settles(now.network, now.placed, whole.firings) == settles(now.network, now.piles, rest)
+
+  prove every dot in 0..rest.size {
+    pile_after(now.network.links, now.placed, whole.firings, dot)
+      == pile_after(now.network.links, now.piles, rest, dot)
+  } by {
+    gains_subtract(now.network.links, whole.firings, now.firings, dot)
+  }
+}
+
+// Trapped counters can't settle if there are more of them than ends of links.
+pub proof fn too_many_never_settle(network: Network, trapped: [Int], marks: [Bool]) {
+  require trapped.size == network.size(), marks.size == trapped.size
+  require every link in network.links { marks[link.a] == marks[link.b] }
+  require every dot, is_marked in marks {
+    if is_marked { trapped[dot] == 0 } else { not never_fires(network, dot) }
+  }
+
+  require trapped.sum() > 2 * network.links.size
+
+  claim never_settles(network, trapped)
+
+  dots = range_list(0, marks.size)
+  prove every plan: Plan { not settles(network, trapped, plan.firings) } by {
+    if settles(network, trapped, plan.firings) {
+      room_is_limited(network.links, plan.firings, marks)
+      sum_le(dots, dot => item(trapped, dot), dot => room(network.links, plan.firings, marks, dot))
+    }
+  }
+}
+
+// Returns how many counters an unmarked dot could begin with, to end with one for each link.
+spec fn room(links: [Link], firings: [Int], marks: [Bool], dot: Int) -> Int {
+  if marks.get(dot) == false {
+    link_count(links, dot) - links.sum(link => gain(link, firings, dot))
+  } else {
+    0
+  }
+}
+
+// What one end of a link gains, the other loses.
+proof fn room_is_limited(links: [Link], firings: [Int], marks: [Bool]) {
+  spec dots = range_list(0, marks.size)
+
+  require every link in links {
+    0 <= link.a < marks.size and 0 <= link.b < marks.size and marks[link.a] == marks[link.b]
+  }
+
+  claim dots.sum(dot => room(links, firings, marks, dot)) <= 2 * links.size
+
+  if links.last() is some(link) {
+    rest = links[..links.size - 1]
+    room_is_limited(rest, firings, marks)
+    sum_differs_at(
+      dots,
+      link.a,
+      dot => room(rest, firings, marks, dot),
+      dot => room(if dot == link.a { links } else { rest }, firings, marks, dot),
+    )
+    sum_differs_at(
+      dots,
+      link.b,
+      dot => room(if dot == link.a { links } else { rest }, firings, marks, dot),
+      dot => room(links, firings, marks, dot),
+    )
+  }
+}
+
+// `marks` has the dots with a path to one of `sinks`, and `trapped` has the other dots' piles.
+pub proof fn only_trapped_counters_matter(
+  network: Network,
+  piles: [Int],
+  trapped: [Int],
+  sinks: [Bool],
+  marks: [Bool],
+) {
+  require is_split(network, piles, trapped, sinks, marks)
+  require every dot, is_sink in sinks { is_sink == never_fires(network, dot) }
+
+  claim never_settles(network, piles) == never_settles(network, trapped)
+
+  prove every plan: Plan {
+    if settles(network, piles, plan.firings) { settles(network, trapped, plan.firings) }
+  }
+
+  if never_settles(network, piles) {
+    region = Region { has: sinks }
+    prove every plan: Plan {
+      if rests_outside(network, piles, plan.firings, region) {
+        settles(network, piles, plan.firings)
+      }
+    }
+
+    widen(network, piles, trapped, sinks, marks, region)
+  }
+}
+
+pub spec fn is_split(
+  network: Network,
+  piles: [Int],
+  trapped: [Int],
+  sinks: [Bool],
+  marks: [Bool],
+) -> Bool {
+  piles.size == network.size()
+    and sinks.size == piles.size
+    and marks.size == piles.size
+    and network.is_within_reach(marks, sinks)
+    and is_at_most(trapped, piles)
+    and every dot, is_marked in marks { is_marked or trapped[dot] == piles[dot] }
+}
+
+// Returns whether firing each dot this often leaves none outside a region that can fire.
+spec fn rests_outside(network: Network, piles: [Int], firings: [Int], region: Region) -> Bool {
+  firings.size == region.has.size and every dot in 0..firings.size {
+    firings[dot] >= 0
+      and (region.has[dot]
+        or not may_fire(network, dot, pile_after(network.links, piles, firings, dot)))
+  }
+}
+
+// Widens a region from the sinks, a dot at a time, until only trapped counters are outside it.
+proof fn widen(
+  network: Network,
+  piles: [Int],
+  trapped: [Int],
+  sinks: [Bool],
+  marks: [Bool],
+  region: Region,
+) {
+  require is_split(network, piles, trapped, sinks, marks), region.covers(sinks)
+  require every plan: Plan { not rests_outside(network, piles, plan.firings, region) }
+  decreases region.has.count(is_inside => not is_inside)
+
+  claim never_settles(network, trapped)
+
+  if network.links.first_where(link => region.has[link.a] != region.has[link.b]) is some(link) {
+    dot = if region.has[link.a] { link.b } else { link.a }
+    wider = Region { has: region.has.with_item_at(dot, true) }
+    prove every plan: Plan { not rests_outside(network, piles, plan.firings, wider) } by {
+      empty_into_region(network, piles, plan, region, dot)
+    }
+
+    widen(network, piles, trapped, sinks, marks, wider)
+  } else {
+    prove is_closed(network.links, region)
+    prove region.covers(marks)
+    prove every plan: Plan {
+      if settles(network, trapped, plan.firings) {
+        rests_outside(network, piles, plan.firings, region)
+      }
+    }
+  }
+}
+
+spec fn leads_into(link: Link, dot: Int, region: Region) -> Bool {
+  (link.a == dot and region.has.get(link.b) == true)
+    or (link.b == dot and region.has.get(link.a) == true)
+}
+
+// A dot beside a region can be emptied into it, by firing all of the dots outside often enough.
+proof fn empty_into_region(network: Network, piles: [Int], plan: Plan, region: Region, dot: Int) {
+  require region.has.size == network.size(), 0 <= dot < region.has.size, not region.has[dot]
+  require any link in network.links { leads_into(link, dot, region) }
+  require every other: Plan { not rests_outside(network, piles, other.firings, region) }
+
+  spec wider = Region { has: region.has.with_item_at(dot, true) }
+  claim not rests_outside(network, piles, plan.firings, wider)
+
+  if rests_outside(network, piles, plan.firings, wider) {
+    times = max(pile_after(network.links, piles, plan.firings, dot), 0)
+    longer = Plan {
+      firings: range_list(0, region.has.size)
+        .map(each => plan.firings[each] + (if region.has[each] { 0 } else { times })),
+    }
+
+    prove every other in 0..region.has.size {
+      if not region.has[other] {
+        not may_fire(network, other, pile_after(network.links, piles, longer.firings, other))
+      }
+    } by {
+      outside_only_loses(network.links, plan.firings, longer.firings, region, times, other)
+    }
+
+    prove rests_outside(network, piles, longer.firings, region)
+  }
+}
+
+// When the dots outside a region all fire equally often, they lose what they send into it.
+proof fn outside_only_loses(
+  links: [Link],
+  fewer: [Int],
+  more: [Int],
+  region: Region,
+  times: Int,
+  dot: Int,
+) {
+  require fewer.size == region.has.size, more.size == fewer.size, times >= 0
+  require every each, is_inside in region.has {
+    more[each] == fewer[each] + (if is_inside { 0 } else { times })
+  }
+
+  require region.has.get(dot) == false
+
+  spec lost = if any link in links { leads_into(link, dot, region) } { times } else { 0 }
+  claim links.sum(link => gain(link, more, dot)) <= links.sum(link => gain(link, fewer, dot)) - lost
+
+  if links.size > 0 {
+    outside_only_loses(links[..links.size - 1], fewer, more, region, times, dot)
+  }
+}
