@@ -20,6 +20,7 @@ pub type Forecast =
 // number of counters times the number of dots is more than that too.
 pub type Overflow = too_many_firings
 
+// Plays the game out if its counts fit. If they don't, it can still be seen to be endless.
 pub fn of(start: Position) -> Forecast fails Overflow {
   claim if succeeds { result.is_true_of(start) } else { is_beyond_counting(start) }
   claim if is_countable(start.piles) { succeeds }

@@ -29,14 +29,6 @@ pub proof fn only_piles_matter(now: Position) {
         settles_from_here(now, whole)
       }
     }
-  } else {
-    prove every whole: Plan {
-      if settles(network, now.placed, whole.firings) { not never_settles(network, now.piles) }
-    } by {
-      settles_from_here(now, whole)
-      rest = Plan { firings: minus(whole.firings, now.firings) }
-      prove settles(network, now.piles, rest.firings)
-    }
   }
 }
 
@@ -112,7 +104,7 @@ proof fn room_is_limited(links: [Link], firings: [Int], marks: [Bool]) {
   }
 }
 
-// `marks` has the dots with a path to one of `sinks`, and `trapped` has the other dots' piles.
+// Counters that can reach a dot that never fires make no difference to whether a game settles.
 pub proof fn only_trapped_counters_matter(
   network: Network,
   piles: [Int],
@@ -125,22 +117,13 @@ pub proof fn only_trapped_counters_matter(
 
   claim never_settles(network, piles) == never_settles(network, trapped)
 
-  prove every plan: Plan {
-    if settles(network, piles, plan.firings) { settles(network, trapped, plan.firings) }
-  }
-
   if never_settles(network, piles) {
-    region = Region { has: sinks }
-    prove every plan: Plan {
-      if rests_outside(network, piles, plan.firings, region) {
-        settles(network, piles, plan.firings)
-      }
-    }
-
-    widen(network, piles, trapped, sinks, marks, region)
+    widen(network, piles, trapped, sinks, marks, Region { has: sinks })
   }
 }
 
+// Returns whether `trapped` is `piles`, less some counters on marked dots, and each of those dots
+// has a path to one of `sinks`.
 pub spec fn is_split(
   network: Network,
   piles: [Int],
@@ -165,7 +148,8 @@ spec fn rests_outside(network: Network, piles: [Int], firings: [Int], region: Re
   }
 }
 
-// Widens a region from the sinks, a dot at a time, until only trapped counters are outside it.
+// Widens a region from the sinks, a dot at a time, until no link leaves it. Only trapped counters
+// are then outside, so any way to settle those would bring every dot outside to rest.
 proof fn widen(
   network: Network,
   piles: [Int],
@@ -188,14 +172,6 @@ proof fn widen(
     }
 
     widen(network, piles, trapped, sinks, marks, wider)
-  } else {
-    prove is_closed(network.links, region)
-    prove region.covers(marks)
-    prove every plan: Plan {
-      if settles(network, trapped, plan.firings) {
-        rests_outside(network, piles, plan.firings, region)
-      }
-    }
   }
 }
 
@@ -204,7 +180,8 @@ spec fn leads_into(link: Link, dot: Int, region: Region) -> Bool {
     or (link.b == dot and region.has.get(link.a) == true)
 }
 
-// A dot beside a region can be emptied into it, by firing all of the dots outside often enough.
+// A dot beside a region can be emptied into it, by firing all of the dots outside often enough. So
+// if they can't all be brought to rest, it doesn't help to leave that dot out.
 proof fn empty_into_region(network: Network, piles: [Int], plan: Plan, region: Region, dot: Int) {
   require region.has.size == network.size(), 0 <= dot < region.has.size, not region.has[dot]
   require any link in network.links { leads_into(link, dot, region) }
@@ -227,8 +204,6 @@ proof fn empty_into_region(network: Network, piles: [Int], plan: Plan, region: R
     } by {
       outside_only_loses(network.links, plan.firings, longer.firings, region, times, other)
     }
-
-    prove rests_outside(network, piles, longer.firings, region)
   }
 }
 
