@@ -55,6 +55,9 @@ fn play(edit now: Position, order: [Int]) -> Attempt {
   while played < order.size {
     invariant played <= order.size and mistake is none and now.has_same_start(old now)
 
+    // So no count can fill up.
+    invariant every count in now.firings { count <= played }
+
     mistake = now.refusal(order[played])
     if mistake is not none { break }
     now.fire(order[played])

@@ -176,10 +176,12 @@ pub fn Position.fire(edit self, dot: Size, times: Int = 1) {
 
     invariant every pile in @piles { pile >= 0 }
 
+    // The counters that are still in hand are part of the total, so the pile can't overflow.
+    prove @piles[neighbor] + times <= @piles.sum() + times <= @total
     @piles[neighbor] += times
   }
 
-  @firings[dot] = @firings[dot].checked_add(times) else count_is_full()
+  @firings[dot] = @firings[dot].checked_add(times) else count_is_full(@firings[dot], times)
   prove every other in 0..@piles.size {
     @piles[other] == pile_after(@network.links, @placed, @firings, other)
   } by {
@@ -188,7 +190,11 @@ pub fn Position.fire(edit self, dot: Size, times: Int = 1) {
 }
 
 // This is the only panic. No real game reaches it, since a move adds to a count in steps of one.
-pub fn count_is_full() -> never { panic("a dot fires fewer than 2^63 times") }
+pub fn count_is_full(count: Int, times: Int) -> never {
+  proved require count + times > Int.max_value()
+
+  panic("a dot fires fewer than 2^63 times")
+}
 
 // Fires each dot that's ready now, once, and returns those dots. Firing them in turn is the same as
 // firing them together, since a dot never takes counters from another.
