@@ -3,6 +3,8 @@
 - **Does a dot with no links fire?** It always holds "one counter for each of its links", so a stray dot would keep every game going forever. Here it never fires, and keeps its counters.
 - **What is a link from a dot to itself?** Here it's one link. It asks for one counter, which comes straight back. Some books count it twice.
 - **Is a position a repeat if counters were added in between?** Here it isn't, even if the drains have swallowed as many as were added. So a repeat always means that the game goes on forever.
+- **Do the piles in the middle of an avalanche count as positions, once it's over?** Here they don't. An avalanche looks for repeats among its own waves and its start, and `repeats` looks at the positions between moves. So `repeats` can say none just after an avalanche has ended in a repeat, and avalanches of 100 waves never see a cycle of 420. To count them, a game would have to keep or replay every wave, and an avalanche could report a cycle that's longer than its list of waves.
+- **Does a forecast need a limit on its work?** Here it has none, so it always gives its answer, but can take minutes on a long, thin drawing of thousands of dots. With a limit, it would need a third answer, "don't know yet".
 
 ## What must always hold
 1. A dot fires only when it holds at least one counter for each of its links, and then it sends one along each. A drain never fires.
@@ -21,5 +23,5 @@
 - A drain is refused as `drain`, even if it has no links. Any other dot with no links is refused as `no_links`, whatever it holds.
 - If several things are wrong with a drawing or with counters, the failure names just one of them.
 - Undo takes back one call that added counters or fired something. A call that did neither isn't a move. There's no redo.
-- A whole avalanche is one move. It looks for repeats among its own waves and its start, while `repeats` looks at the positions between moves.
+- A whole avalanche is one move.
 - In a comparison, a child's mistake isn't an error. That order is played up to the mistake, and compared as it stands there.

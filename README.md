@@ -43,13 +43,20 @@ Dots are numbered from 0, and a drain's pile is what it has swallowed. Each name
 | `run_avalanche(max_waves)` | Fires waves until the game settles or repeats, or the limit is reached. It returns each wave's dots and piles, the firing counts, and why it stopped. |
 | `undo()`, `move_count()` | Takes back one of the four moves above, and says how many there are to take back. |
 | `piles()`, `firings()`, `ready_dots()`, `is_settled()` | Say what to draw. |
-| `repeats()` | Says how many moves ago the piles were last the same, if ever. |
+| `repeats()` | Says how many moves ago the piles were last the same, if ever. It doesn't look at the piles in the middle of an avalanche. |
 | `forecast()` | Says whether the game settles, and with which piles and counts, or goes on forever. It doesn't have to wait for a repeat. |
 | `compare(first, second)` | Plays two orders from the current position, and returns each one's piles, counts and first mistake, and whether they agree. It makes no move. |
 
 `piles` and `firings` lend you their numbers until the next move or undo, or until the game is freed or lost. They last through a call that's refused or does nothing. Free any other result that holds a list with its `chips_drop_` function. Use a game on one thread at a time.
 
-Bad dots and counts come back as failures. Counters, and each dot's firings, can number up to 2^63 - 1. Each move keeps 16 bytes a dot for undo, and each wave takes about as much while an avalanche runs, so on a huge drawing, take a long avalanche a few hundred waves at a time. 20,000 counters in the middle of a 101 by 101 grid take 17,124 waves, which ran in about 2 s and 50 MB, and were forecast in 0.3 s.
+Bad dots and counts come back as failures. Counters, and each dot's firings, can number up to 2^63 - 1.
+
+### Long games
+Each move keeps 16 bytes a dot for undo, and each wave takes about as much while an avalanche runs. So take a long avalanche a few hundred waves at a time. Even a small drawing needs that limit: seven rings with 60 dots in all can go a million waves, and use over 1 GB, before they repeat.
+
+An avalanche only looks for repeats among its own waves, so with a cycle that's longer than `max_waves`, every call ends as `unfinished`. Ask `repeats` between the calls, which finds the cycle in the end, or ask `forecast` first, which doesn't wait for it.
+
+20,000 counters in the middle of a 101 by 101 grid take 17,124 waves, which ran in about 2 s and 50 MB, and were forecast in 0.3 s. A forecast can't be interrupted, and is slower where counters have far to go. A million of them took 11 s in a row of 1,000 dots with a drain at one end, and 20,000 took 87 s in a ring of 10,000 dots.
 
 ### If memory runs out
 That aborts the process, unless the call is inside `chips_TRY(heap, call)`, which then gives `chips_OUT_OF_MEMORY`. Your program survives, but the game may not, so keep your own copy of the piles if you'd want to begin again from them.
@@ -75,6 +82,7 @@ The proofs are about the Stet source, and stop at the C interface. They suppose 
 
 ## What's only tested
 - How fast `forecast` is. The tests give it piles of up to 2^63 - 1 on small drawings, and 20,000 counters on a large one.
+- That an avalanche taken in pieces comes to an end, if you ask `repeats` between them.
 - The C interface, which the programs in hosts/c and the sample above call under the address and undefined-behavior sanitizers. Those watch the C code and the blocks that the library allocates, but not the library's own reads and writes.
 - That the lent piles and firings last through refused calls, calls that do nothing and questions (hosts/c/lending.c).
 - What's left after memory runs out. hosts/c/memory.c fails each allocation of each call in turn on one small game, with a heap and without.

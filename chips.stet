@@ -84,8 +84,9 @@ export fn Game.is_settled(self) -> Bool {
   @now.is_settled()
 }
 
-// Returns how many moves ago the piles were last as they are now, or none if they're new. A game
-// that has repeated a position never settles, in any order.
+// Returns how many moves ago the piles were last as they are now, or none if no move began with
+// them. It doesn't look at the piles in the middle of an avalanche. A game that has repeated a
+// position never settles, in any order.
 export fn Game.repeats(self) -> Int? {
   claim (result is none) == every earlier in @past { earlier.piles != @piles() }
   claim if result is some(moves) {
@@ -199,7 +200,8 @@ export fn Game.fire_wave(edit self) -> List<Int> {
 }
 
 // Fires waves until the game settles, or the avalanche comes back to a position that it has been
-// in, or `max_waves` have been fired. All of that is one move.
+// in, or `max_waves` have been fired. All of that is one move. It can't see a cycle that's longer
+// than `max_waves`, so if you call it again and again, ask `repeats` in between.
 export fn Game.run_avalanche(edit self, max_waves: u64) -> Avalanche {
   claim result.describes(old @now, @now, max_waves)
   claim if result.waves.is_empty() {
