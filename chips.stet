@@ -65,6 +65,18 @@ export fn Game.piles(self) -> [Int] { @now.piles }
 // or undo.
 export fn Game.firings(self) -> [Int] { @now.firings }
 
+// Returns the links in the order in which they were given or drawn, each with its ends in the order
+// given. The result is lent until the next move or undo.
+export fn Game.links(self) -> [Link] { @now.network.links }
+
+// Returns the drains, in increasing order.
+export fn Game.drains(self) -> List<Int> {
+  claim @now.network.are_drains(result)
+  claim never panics
+
+  @now.network.drains()
+}
+
 // Returns how many moves can be undone. A move is a call that added counters or fired something.
 export fn Game.move_count(self) -> Int { @past.size }
 

@@ -40,6 +40,12 @@ test "a game that can't begin says what's wrong" {
   expect Game([Int.max_value(), 1, -2], path(3), []) fails BadInput.negative_count(-2)
 }
 
+test "the links are read back as they were given, and the drains in order, once each" {
+  links = [Link { a: 3, b: 1 }, Link { a: 0, b: 0 }, Link { a: 1, b: 3 }]
+  game = Game([0, 0, 0, 0], links, [3, 0, 3])
+  expect game.links() == links and game.drains() == [0, 3]
+}
+
 test "counters that can't be added change nothing" {
   var game = Game([1, 0], path(2), [])
   expect game.add(2, 1) fails BadInput.no_such_dot(2)

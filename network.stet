@@ -1,5 +1,5 @@
 // The drawing: dots, the links between them, and which dots are drains.
-import ./rules { Region, is_closed, link_count, links_between }
+import ./rules { Region, is_closed, is_increasing, link_count, links_between }
 
 // A line between two dots, which carries counters both ways. Dots are numbered from 0.
 pub data Link { a: Int, b: Int }
@@ -74,6 +74,24 @@ pub fn Network.new(dot_count: Size, links: [Link], drains: [Int]) -> Network fai
 
 // Returns the number of dots, including drains.
 pub fn Network.size(self) -> Size { @neighbors.size }
+
+pub fn Network.drains(self) -> List<Int> {
+  claim @are_drains(result)
+
+  var drains = List<Int>()
+  for dot, is_drain in @is_drain {
+    if is_drain { drains.push(dot) }
+  }
+
+  drains
+}
+
+// Returns whether a list has just the drains, in increasing order.
+pub spec fn Network.are_drains(self, dots: [Int]) -> Bool {
+  is_increasing(dots)
+    and (every dot in dots { 0 <= dot < @is_drain.size })
+    and (every dot, is_drain in @is_drain { dots.has(dot) == is_drain })
+}
 
 // Marks every dot that has a path to one that's already marked.
 pub fn Network.spread(self, take marks: List<Bool>) -> List<Bool> {

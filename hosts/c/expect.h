@@ -24,3 +24,12 @@
 static bool are_equal(chips_IntSlice a, chips_IntSlice b) {
   return a.size == b.size && memcmp(a.data, b.data, a.size * sizeof(int64_t)) == 0;
 }
+
+// Compares a game's links with the pairs of ends that follow it.
+#define HAS_LINKS(game, ...) \
+  has_links(game, (chips_Link[]){__VA_ARGS__}, sizeof((chips_Link[]){__VA_ARGS__}) / sizeof(chips_Link))
+
+static inline bool has_links(const chips_Game *game, const chips_Link *expected, size_t size) {
+  chips_LinkSlice links = chips_Game_links(game);
+  return links.size == size && memcmp(links.data, expected, size * sizeof(chips_Link)) == 0;
+}

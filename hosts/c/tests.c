@@ -28,6 +28,14 @@ static void test_bad_input(void) {
   chips_drop_Game(&game);
 }
 
+static void test_reading_the_drawing(void) {
+  chips_Game game = triangle_game(INTS(0, 0, 0), INTS(2, 0, 2));
+  chips_IntList drains = chips_Game_drains(&game);
+  EXPECT(HAS_LINKS(&game, {0, 1}, {1, 2}, {2, 0}) && HOLDS(drains, 0, 2));
+  chips_drop_IntList(&drains);
+  chips_drop_Game(&game);
+}
+
 static void test_firing(void) {
   chips_Game game = triangle_game(INTS(1, 0, 0), INTS(2));
   chips_NothingOrRefusal fired = chips_Game_fire(&game, 0);
@@ -135,6 +143,7 @@ static void test_comparison(void) {
 
 int main(void) {
   test_bad_input();
+  test_reading_the_drawing();
   test_firing();
   test_undo();
   test_wave();
