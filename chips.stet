@@ -9,7 +9,7 @@ must terminate
 import ./avalanche { Avalanche }
 import ./comparison { Comparison }
 import ./forecast { Forecast, Overflow, has_countable_links, is_beyond_counting, is_countable }
-import ./network { BadInput, Link, Network, is_stray }
+import ./network { BadChange, BadInput, Link, Network, is_stray }
 import ./position { Position, Refusal }
 import ./rules { item, link_count, links_between, may_fire }
 
@@ -19,12 +19,15 @@ pub type Game {
   // The position before each move, oldest first.
   past: List<Position> = [],
 }
-  claim every earlier in @past { is_later(@now, earlier) }
+  claim @now.changed_at() <= @past.size
+    and every at, earlier in @past { earlier.changed_at() <= at }
+  claim every i in @now.changed_at()..@past.size { is_later(@now, @past[i]) }
   claim every j in 0..@past.size {
-    every i in 0..j { is_later(@past[j], @past[i]) }
+    every i in @past[j].changed_at()..j { is_later(@past[j], @past[i]) }
   }
 
-// Each move adds counters or else fires something, so a game never stands still.
+// Between changes to the drawing, each move adds counters or else fires something, so a game never
+// stands still.
 spec fn is_later(later: Position, earlier: Position) -> Bool {
   later.piles.sum() > earlier.piles.sum() or later.has_fired_since(earlier)
 }
@@ -47,6 +50,7 @@ export fn Game.new(piles: [Int], links: [Link], drains: [Int]) -> Game fails Bad
   claim if succeeds {
     result.piles() == piles
       and result.move_count() == 0
+      and result.now.last_change is none
       and (every count in result.firings() { count == 0 })
       and result.now.network.links == links
       and (every dot in 0..piles.size { result.now.network.is_drain[dot] == drains.has(dot) })
@@ -77,7 +81,8 @@ export fn Game.drains(self) -> List<Int> {
   @now.network.drains()
 }
 
-// Returns how many moves can be undone. A move is a call that added counters or fired something.
+// Returns how many moves can be undone. A move is a call that added counters, fired something or
+// changed the drawing.
 export fn Game.move_count(self) -> Int { @past.size }
 
 // Returns the dots that can fire, in increasing order.
@@ -97,12 +102,13 @@ export fn Game.is_settled(self) -> Bool {
 }
 
 // Returns how many moves ago the piles were last as they are now, or none if no move began with
-// them. It doesn't look at the piles in the middle of an avalanche. A game that has repeated a
-// position never settles, in any order.
+// them. It doesn't look at the piles in the middle of an avalanche, or from before the last change
+// to the drawing. A game that has repeated a position never settles on this drawing, in any order.
 export fn Game.repeats(self) -> Int? {
-  claim (result is none) == every earlier in @past { earlier.piles != @piles() }
+  claim (result is none)
+    == every at in @now.changed_at()..@past.size { @past[at].piles != @piles() }
   claim if result is some(moves) {
-    1 <= moves <= @past.size
+    1 <= moves <= @past.size - @now.changed_at()
       and @past[@past.size - moves].piles == @piles()
       and every at in @past.size - moves + 1..@past.size { @past[at].piles != @piles() }
   }
@@ -110,16 +116,17 @@ export fn Game.repeats(self) -> Int? {
   claim if result is not none { @now.is_endless() }
   claim never panics
 
-  at = try @past.find_last_where(earlier => earlier.piles == @now.piles)
-  proof position.repeat_is_endless(@past[at], @now)
-  @past.size - at
+  since_change = @past[@now.changed_at()..]
+  at = try since_change.find_last_where(earlier => earlier.piles == @now.piles)
+  proof position.repeat_is_endless(since_change[at], @now)
+  since_change.size - at
 }
 
-// Says whether the game will settle if no more counters are added, and if so, how. It makes no
-// move.
+// Says whether the game will settle if no counters are added and the drawing stays as it is, and if
+// so, how. Its counts include the firings so far. It makes no move.
 export fn Game.forecast(self) -> Forecast fails Overflow {
   claim if succeeds { result.is_true_of(@now) } else { is_beyond_counting(@now) }
-  claim if is_countable(@piles()) { succeeds }
+  claim if is_countable(@now) { succeeds }
   claim if @now.is_endless() and has_countable_links(@now.network) {
     succeeds and result is :forever
   }
@@ -159,6 +166,7 @@ export fn Game.add(edit self, dot: Int, count: Int) fails BadInput {
   }
 
   claim @firings() == old @firings() and identical(@now.network, old @now.network)
+  claim identical(@now.last_change, old @now.last_change)
   claim if succeeds and count > 0 {
     @is_one_move_after(old self)
   } else {
@@ -231,6 +239,29 @@ export fn Game.run_avalanche(edit self, max_waves: u64) -> Avalanche {
   record
 }
 
+// Makes a dot a drain, or an ordinary dot again. Its pile stays as it is, so a former drain has
+// what it swallowed back in play. Asking for what a dot already is isn't a move.
+export fn Game.set_drain(edit self, dot: Int, is_drain: Bool) fails BadChange {
+  claim succeeds == (0 <= dot < @piles().size)
+  claim if fails BadChange(reason) { reason == :no_such_dot(dot) }
+  claim if succeeds {
+    @now.network.is_drain == (old @now).network.is_drain.with_item_at(dot, is_drain)
+  }
+
+  claim @links() == old @links() and @piles() == old @piles() and @firings() == old @firings()
+  claim if succeeds and (old @now).network.is_drain[dot] != is_drain {
+    @is_one_change_after(old self)
+  } else {
+    identical(self, old self)
+  }
+
+  claim never panics
+
+  @check_dot(dot)
+  if @now.network.is_drain[dot] == is_drain { return }
+  @move_to(@now.redrawn(@now.network.with_drain(dot, is_drain), @past.size + 1))
+}
+
 // Takes back the last move. Returns false if there's none.
 export fn Game.undo(edit self) -> Bool {
   claim result == (old @move_count() > 0)
@@ -241,12 +272,21 @@ export fn Game.undo(edit self) -> Bool {
   true
 }
 
+fn Game.check_dot(self, dot: Int) fails BadChange {
+  if not 0 <= dot < @now.piles.size { fail :no_such_dot(dot) }
+}
+
 fn Game.move_to(edit self, take next: Position) {
-  proved require is_later(next, @now)
+  proved require next.changed_at() == @past.size + 1
+    or (next.changed_at() == @now.changed_at() and is_later(next, @now))
 
   @past.push(replace(edit @now, next))
 }
 
 pub spec fn Game.is_one_move_after(self, before: Game) -> Bool {
   identical(@past, before.past + [before.now]) and @move_count() == before.move_count() + 1
+}
+
+pub spec fn Game.is_one_change_after(self, before: Game) -> Bool {
+  @is_one_move_after(before) and @now.begins_afresh_at(@move_count())
 }

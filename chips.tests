@@ -133,6 +133,7 @@ type Step =
   | fire(Pick)
   | wave
   | avalanche(FewWaves)
+  | set_drain(AnyDot, Bool)
   | undo
   | forecast
   | compare(List<Pick>, List<Pick>)
@@ -165,6 +166,12 @@ test "a game agrees with counters on a table" (sketch: Sketch, steps: List<Step>
       :wave => expect game.fire_wave() == table.fire_wave()
       :avalanche(max_waves) =>
         expect game.run_avalanche(max_waves) == table.run_avalanche(max_waves)
+      :set_drain(dot, is_drain) => if not table.has_dot(dot) {
+        expect game.set_drain(dot, is_drain) fails BadChange.no_such_dot(dot)
+      } else {
+        game.set_drain(dot, is_drain)
+        table.set_drain(dot, is_drain)
+      }
       :undo => {
         expect game.undo() == not earlier.is_empty()
         if earlier.pop() is some(restored) { table = restored }
@@ -180,8 +187,11 @@ test "a game agrees with counters on a table" (sketch: Sketch, steps: List<Step>
     if step is not :undo and table != before { earlier.push(before) }
     expect game.piles() == table.piles and game.firings() == table.firings
     expect game.ready_dots() == table.ready() and game.is_settled() == table.ready().is_empty()
+    expect game.links() == table.links and game.drains() == Set.of(table.drains).keys().sorted()
     expect game.move_count() == earlier.size
     expect game.repeats()
-      == earlier.reversed().find_where(was => was.piles == table.piles).map(at => at + 1)
+      == earlier.reversed()
+        .find_where(was => was.piles == table.piles and was.changes == table.changes)
+        .map(at => at + 1)
   }
 }

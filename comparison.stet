@@ -48,6 +48,7 @@ pub fn of(now: Position, first_order: [Int], second_order: [Int]) -> Comparison 
 
 fn play(edit now: Position, order: [Int]) -> Attempt {
   proved require now.placed == now.piles and every count in now.firings { count == 0 }
+  proved require now.last_change is none
   claim result.describes(old now, order)
   claim now.has_same_start(old now) and result.piles == now.piles and result.firings == now.firings
 

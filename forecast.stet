@@ -2,7 +2,7 @@
 // can take longer than a lifetime on a drawing of a few hundred dots.
 import ./lemmas
 import ./network { Network }
-import ./position { Position }
+import ./position { Position, carried }
 import ./rules { Plan, all_reach_unfired, is_at_most, is_unavoidable, pile_after, settles }
 import ./tardos
 import ./trapping
@@ -17,13 +17,14 @@ pub type Forecast =
   | forever
 
 // The game settles, but some dot would fire more than 2^63 - 1 times. It can only happen if the
-// number of counters times the number of dots is more than that too.
+// number of counters times the number of dots, added to a count that was carried through a change
+// to the drawing, is more than that too.
 pub type Overflow = too_many_firings
 
 // Plays the game out if its counts fit. If they don't, it can still be seen to be endless.
 pub fn of(start: Position) -> Forecast fails Overflow {
   claim if succeeds { result.is_true_of(start) } else { is_beyond_counting(start) }
-  claim if is_countable(start.piles) { succeeds }
+  claim if is_countable(start) { succeeds }
   claim if start.is_endless() and has_countable_links(start.network) { succeeds }
   claim terminates
 
@@ -65,29 +66,29 @@ fn goes_on_forever(start: Position) -> Bool fails Overflow {
 // to happen, since a dot that fired forever would make all of its neighbors do so too.
 fn play_out(start: Position) -> Forecast fails Overflow {
   claim if succeeds { result.is_true_of(start) } else { is_beyond_counting(start) }
-  claim if is_countable(start.piles) { succeeds }
+  claim if is_countable(start) { succeeds }
   claim terminates
 
   var now = start, checked_when_unfired = -1
 
-  // These are the firing counts as they were before the latest sweep.
-  spec var checked = start.firings
+  // These are the recent firing counts as they were before the latest sweep.
+  spec var checked = start.recent
   while not now.is_settled() {
     invariant checked_when_unfired == -1
       or (checked_when_unfired == checked.count(count => count == 0)
-        and is_at_most(checked, now.firings)
+        and is_at_most(checked, now.recent)
         and (every count in checked { count >= 0 })
         and all_reach_unfired(now.network.links, checked))
     decreases now.piles.size * Int.max_value() - now.firings.sum()
 
     proof sum_bounds(now.firings, count => count, 0, Int.max_value())
 
-    // The answer can only change when a dot fires for the first time.
-    unfired = now.firings.count(count => count == 0)
+    // The answer can only change when a dot fires for the first time on this drawing.
+    unfired = now.unfired_count()
     if unfired != checked_when_unfired and has_whole_piece_fired(now) { return :forever }
     checked_when_unfired = unfired
-    spec checked = now.firings
-    proof tardos.counts_are_bounded(now.network.links, now.placed, now.firings)
+    spec checked = now.recent
+    proof tardos.counts_are_bounded(now.network.links, now.placed, now.recent)
     sweep(edit now)
   }
 
@@ -112,7 +113,7 @@ fn sweep(edit now: Position) fails Overflow {
 
     if now.refusal(dot) is not none { continue }
     times = now.piles[dot] / now.network.neighbors[dot].size
-    proof lemmas.legal_firing_is_unavoidable(now.network, now.placed, now.firings, dot, times)
+    proof lemmas.legal_firing_is_unavoidable(now.network, now.placed, now.recent, dot, times)
     if times > Int.max_value() - now.firings[dot] { fail :too_many_firings }
     now.fire(dot, times)
   }
@@ -120,26 +121,30 @@ fn sweep(edit now: Position) fails Overflow {
 
 // Returns whether some dot has no path to one that hasn't fired. Drains never fire, so that's a
 // piece with no drain, and one firing of each of its dots is a round trip. This is Tardos's test.
+// Firings from before the last change say nothing about this drawing, so they don't count.
 fn has_whole_piece_fired(now: Position) -> Bool {
-  claim if result { now.is_endless() } else { all_reach_unfired(now.network.links, now.firings) }
+  claim if result { now.is_endless() } else { all_reach_unfired(now.network.links, now.recent) }
 
-  reaches_unfired = now.network.spread(now.firings.map(count => count == 0))
+  reaches_unfired = now.network.spread(now.unfired())
   dot = reaches_unfired.find(false) else return false
 
   spec trip = reaches_unfired.map(reaches => if reaches { 0 } else { 1 })
 
-  proof lemmas.round_trip_never_settles(now.network, now.placed, now.firings, trip, dot)
+  proof lemmas.round_trip_never_settles(now.network, now.placed, now.recent, trip, dot)
   true
 }
 
 pub spec fn Forecast.is_true_of(self, start: Position) -> Bool {
   match self {
-    :settles(outcome) => settles(start.network, start.placed, outcome.firings)
-      and is_unavoidable(start.network, start.placed, outcome.firings)
-      and outcome.piles.size == start.piles.size
-      and every dot, pile in outcome.piles {
-        pile == pile_after(start.network.links, start.placed, outcome.firings, dot)
-      }
+    :settles(outcome) => {
+      recent = start.since_change(outcome.firings)
+      settles(start.network, start.placed, recent)
+        and is_unavoidable(start.network, start.placed, recent)
+        and outcome.piles.size == start.piles.size
+        and every dot, pile in outcome.piles {
+          pile == pile_after(start.network.links, start.placed, recent, dot)
+        }
+    }
     :forever => start.is_endless()
   }
 }
@@ -148,13 +153,18 @@ pub spec fn Forecast.is_true_of(self, start: Position) -> Bool {
 pub spec fn is_beyond_counting(start: Position) -> Bool {
   every plan: Plan {
     if settles(start.network, start.placed, plan.firings) {
-      any count in plan.firings { count > Int.max_value() }
+      any dot, count in plan.firings { carried(start.last_change, dot) + count > Int.max_value() }
     }
   }
 }
 
-// Returns whether the number of counters times the number of dots fits in an Int.
-pub spec fn is_countable(piles: [Int]) -> Bool { piles.sum() * piles.size <= Int.max_value() }
+// Returns whether the number of counters times the number of dots fits in an Int, on top of any
+// count that was carried through a change.
+pub spec fn is_countable(start: Position) -> Bool {
+  every dot in 0..start.piles.size {
+    carried(start.last_change, dot) + start.piles.sum() * start.piles.size <= Int.max_value()
+  }
+}
 
 // Returns whether the ends of the links times the number of dots fit in an Int, as they do with
 // two billion links and two billion dots.

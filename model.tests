@@ -6,7 +6,14 @@ import ./forecast { Forecast, Outcome }
 import ./network { Link }
 import ./position { Refusal }
 
-pub data Table { links: List<Link>, drains: List<Int>, piles: List<Int>, firings: List<Int> }
+pub data Table {
+  links: List<Link>,
+  drains: List<Int>,
+  piles: List<Int>,
+  firings: List<Int>,
+  // How often the drawing has been changed.
+  changes: Int = 0,
+}
 
 // Returns where each of a dot's links leads.
 fn Table.far_ends(self, dot: Int) -> List<Int> {
@@ -37,6 +44,12 @@ pub fn Table.fire(edit self, dot: Int) {
   }
 
   @firings[dot] += 1
+}
+
+pub fn Table.set_drain(edit self, dot: Int, is_drain: Bool) {
+  if @drains.has(dot) == is_drain { return }
+  if is_drain { @drains.push(dot) } else { @drains.retain(each => each != dot) }
+  @changes += 1
 }
 
 // Returns the piles that some firing counts would leave, without playing them one by one.

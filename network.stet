@@ -13,6 +13,11 @@ pub type BadInput =
   // The game's counters, with those that were swallowed, would add up to more than 2^63 - 1.
   | too_many_counters
 
+// Why the drawing wasn't changed.
+pub type BadChange =
+  // This number isn't one of the dots.
+  | no_such_dot(Int)
+
 pub type Network {
   pub readonly links: List<Link>,
   pub readonly is_drain: List<Bool>,
@@ -74,6 +79,15 @@ pub fn Network.new(dot_count: Size, links: [Link], drains: [Int]) -> Network fai
 
 // Returns the number of dots, including drains.
 pub fn Network.size(self) -> Size { @neighbors.size }
+
+pub fn Network.with_drain(self, dot: Size, is_drain: Bool) -> Network {
+  proved require dot < @size()
+  claim result.links == @links and result.is_drain == @is_drain.with_item_at(dot, is_drain)
+
+  var marks = @is_drain
+  marks[dot] = is_drain
+  Network { links: @links, is_drain: marks, neighbors: @neighbors }
+}
 
 pub fn Network.drains(self) -> List<Int> {
   claim @are_drains(result)

@@ -29,33 +29,54 @@ pub spec fn Refusal.explains(self, network: Network, dot: Int, pile: Int) -> Boo
   }
 }
 
+// A change to the drawing, from which play begins afresh.
+pub data Change {
+  // Which move it was, counting from 1.
+  move_number: Size,
+  // How often each dot had fired by then.
+  firings: List<Int>,
+}
+
 pub type Position {
   pub readonly network: Frozen<Network>,
-  // The counters that were put on each dot by hand.
+  pub readonly last_change: Frozen<Change>?,
+  // The counters that each dot held when this drawing was made, with those put on it by hand since.
   pub readonly placed: ProofOnly<List<Int>>,
+  // How often each dot has fired since this drawing was made.
+  pub readonly recent: ProofOnly<List<Int>>,
   // The counters on each dot. A drain's pile is what it has swallowed.
   pub readonly piles: List<Int>,
-  // How often each dot has fired.
+  // How often each dot has fired since the game began.
   pub readonly firings: List<Int>,
   pub readonly total: Int,
 }
   claim @piles.size == @network.size()
     and @firings.size == @piles.size
     and @placed.size == @piles.size
+    and @recent.size == @piles.size
+  claim if @last_change is some(change) { change.firings.size == @piles.size }
   claim every pile in @piles { pile >= 0 }
   claim every count in @placed { count >= 0 }
   claim every count in @firings { count >= 0 }
+  claim every dot, count in @recent {
+    0 <= count <= @firings[dot] and @firings[dot] == carried(@last_change, dot) + count
+  }
   // No counter appears or vanishes, and each got where it is by crossing links.
   claim @piles.sum() == @total and @placed.sum() == @total
   claim every dot in 0..@piles.size {
-    @piles[dot] == pile_after(@network.links, @placed, @firings, dot)
+    @piles[dot] == pile_after(@network.links, @placed, @recent, dot)
   }
   // Nothing has fired that some other order could have left out.
-  claim is_unavoidable(@network, @placed, @firings)
-  // A drain has never fired.
+  claim is_unavoidable(@network, @placed, @recent)
+  // No dot has fired while it was a drain.
   claim every dot in 0..@piles.size {
-    if @network.is_drain[dot] { @firings[dot] == 0 }
+    if @network.is_drain[dot] { @recent[dot] == 0 }
   }
+
+// Returns how many of a dot's firings came before the last change.
+pub spec fn carried(last_change: Frozen<Change>?, dot: Int) -> Int {
+  if last_change is some(change) { item(change.firings, dot) } else { 0 }
+}
 
 pub fn Position.new(take network: Frozen<Network>, piles: [Int]) -> Position fails BadInput {
   proved require piles.size == network.size()
@@ -65,28 +86,45 @@ pub fn Position.new(take network: Frozen<Network>, piles: [Int]) -> Position fai
   }
 
   claim if succeeds {
-    every count in result.firings { count == 0 }
+    result.last_change is none and every count in result.firings { count == 0 }
   }
 
   if piles.first_where(pile => pile < 0) is some(pile) { fail :negative_count(pile) }
   var total = 0
   for pile in piles { total = total.checked_add(pile) else fail :too_many_counters }
 
-  Position { network, placed: proof_only(piles), piles, firings: List.filled(piles.size, 0), total }
+  begin(network, piles, total)
+}
+
+fn begin(take network: Frozen<Network>, take piles: List<Int>, total: Int) -> Position {
+  proved require piles.size == network.size() and piles.sum() == total
+  proved require every pile in piles { pile >= 0 }
+
+  firings = List.filled(piles.size, 0)
+  Position {
+    network,
+    last_change: none,
+    placed: proof_only(piles),
+    recent: proof_only(firings),
+    piles,
+    firings,
+    total,
+  }
 }
 
 // Returns the same piles as the start of a new game, in which nothing has fired yet.
 pub fn Position.restarted(self) -> Position {
   claim identical(result.network, @network) and result.piles == @piles and result.placed == @piles
-  claim every count in result.firings { count == 0 }
+  claim result.last_change is none and every count in result.firings { count == 0 }
 
-  Position { ..self, placed: proof_only(@piles), firings: List.filled(@piles.size, 0) }
+  begin(@network, @piles, @total)
 }
 
 // Returns a new game with the same piles, except that the marked dots are empty.
 pub fn Position.restarted_without(self, marks: [Bool]) -> Position {
   proved require marks.size == @piles.size
   claim identical(result.network, @network) and result.placed == result.piles
+  claim result.last_change is none
   claim every dot, pile in result.piles {
     pile == if marks[dot] { 0 } else { @piles[dot] }
   }
@@ -96,7 +134,71 @@ pub fn Position.restarted_without(self, marks: [Bool]) -> Position {
     if is_marked { total -= replace(edit piles[dot], 0) }
   }
 
-  Position { ..self, placed: proof_only(piles), piles, firings: List.filled(piles.size, 0), total }
+  begin(@network, piles, total)
+}
+
+// Returns the same piles and counts on another drawing of the same dots.
+pub fn Position.redrawn(self, take network: Network, move_number: Size) -> Position {
+  proved require network.size() == @piles.size
+  claim identical(result.network.value, network) and result.begins_afresh_at(move_number)
+  claim result.piles == @piles and result.firings == @firings
+
+  resume(network, @piles, @firings, @total, move_number)
+}
+
+fn resume(
+  take network: Network,
+  take piles: List<Int>,
+  take firings: List<Int>,
+  total: Int,
+  move_number: Size,
+) -> Position {
+  proved require piles.size == network.size() == firings.size and piles.sum() == total
+  proved require (every pile in piles { pile >= 0 }) and every count in firings { count >= 0 }
+
+  Position {
+    network: Frozen.of(network),
+    last_change: Frozen.of(Change { move_number, firings }),
+    placed: proof_only(piles),
+    recent: proof_only(piles.map(_ => 0)),
+    piles,
+    firings,
+    total,
+  }
+}
+
+// Returns whether this move changed the drawing, and left these piles as the start of a new game.
+pub spec fn Position.begins_afresh_at(self, move_number: Int) -> Bool {
+  @changed_at() == move_number and @placed == @piles and every count in @recent { count == 0 }
+}
+
+// Returns which move last changed the drawing, counting from 1, or 0 if none has.
+pub fn Position.changed_at(self) -> Size {
+  if @last_change is some(change) { change.move_number } else { 0 }
+}
+
+// Returns, for each dot, whether it has yet to fire since this drawing was made.
+pub fn Position.unfired(self) -> List<Bool> {
+  claim result == @recent.map(count => count == 0)
+
+  change = @last_change else return @firings.map(count => count == 0)
+  List.filled_by(@firings.size, dot => @firings[dot] == change.firings[dot])
+}
+
+// A forecast asks this before each sweep, so it doesn't allocate unless the drawing has changed.
+pub fn Position.unfired_count(self) -> Size {
+  claim result == @recent.count(count => count == 0)
+
+  if @last_change is none { return @firings.count(count => count == 0) }
+  @unfired().count(is_unfired => is_unfired)
+}
+
+// Returns firing counts for the whole game, less the firings that came before the last change.
+pub spec fn Position.since_change(self, firings: [Int]) -> [Int] {
+  claim result.size == firings.size
+    and every dot, count in result { count == firings[dot] - carried(@last_change, dot) }
+
+  range_list(0, firings.size).map(dot => firings[dot] - carried(@last_change, dot))
 }
 
 // Returns why a dot can't fire, or none if it can.
@@ -137,7 +239,7 @@ pub spec fn Position.are_ready_dots(self, dots: [Int]) -> Bool {
 
 // Returns whether no dot can fire.
 pub fn Position.is_settled(self) -> Bool {
-  claim result == settles(@network, @placed, @firings)
+  claim result == settles(@network, @placed, @recent)
 
   for dot in 0..@piles.size {
     if @refusal(dot) is none { return false }
@@ -148,7 +250,9 @@ pub fn Position.is_settled(self) -> Bool {
 
 // Returns whether two positions were played from the same counters on the same network.
 pub spec fn Position.has_same_start(self, other: Position) -> Bool {
-  identical(@network, other.network) and @placed == other.placed
+  identical(@network, other.network)
+    and identical(@last_change, other.last_change)
+    and @placed == other.placed
 }
 
 // Fires a dot one or more times in a row. Each caller has to prove that it has the counters.
@@ -164,7 +268,7 @@ pub fn Position.fire(edit self, dot: Size, times: Int = 1) {
         - (if other == dot { times * link_count(@network.links, dot) } else { 0 })
   }
 
-  proof lemmas.legal_firing_is_unavoidable(@network, @placed, @firings, dot, times)
+  proof lemmas.legal_firing_is_unavoidable(@network, @placed, @recent, dot, times)
   neighbors = @network.neighbors[dot]
   @piles[dot] -= times * neighbors.size
   spec lifted = @piles
@@ -182,10 +286,11 @@ pub fn Position.fire(edit self, dot: Size, times: Int = 1) {
   }
 
   @firings[dot] = @firings[dot].checked_add(times) else count_is_full(@firings[dot], times)
+  @recent = proof_only(@recent.with_item_at(dot, @recent[dot] + times))
   prove every other in 0..@piles.size {
-    @piles[other] == pile_after(@network.links, @placed, @firings, other)
+    @piles[other] == pile_after(@network.links, @placed, @recent, other)
   } by {
-    lemmas.firing_moves_counters(@network.links, old @firings, dot, times, other)
+    lemmas.firing_moves_counters(@network.links, old @recent, dot, times, other)
   }
 }
 
@@ -213,11 +318,11 @@ pub fn Position.fire_wave(edit self) -> List<Int> {
     @fire(dot)
   }
 
-  prove lemmas.minus(@firings, old @firings) == once_each(wave, @piles.size)
+  prove lemmas.minus(@recent, old @recent) == once_each(wave, @piles.size)
   prove every dot, pile in @piles {
-    pile == pile_after(@network.links, old @piles, lemmas.minus(@firings, old @firings), dot)
+    pile == pile_after(@network.links, old @piles, lemmas.minus(@recent, old @recent), dot)
   } by {
-    lemmas.gains_subtract(@network.links, @firings, old @firings, dot)
+    lemmas.gains_subtract(@network.links, @recent, old @recent, dot)
   }
 
   wave
@@ -238,13 +343,14 @@ pub fn Position.add(edit self, dot: Int, count: Int) fails BadInput {
 
   claim if fails { identical(self, old self) }
   claim identical(@network, old @network) and @firings == old @firings
+  claim identical(@last_change, old @last_change)
 
   if not 0 <= dot < @piles.size { fail :no_such_dot(dot) }
   if count < 0 { fail :negative_count(count) }
   @total = @total.checked_add(count) else fail :too_many_counters
   @piles[dot] += count
   @placed = proof_only(@placed.with_item_at(dot, @placed[dot] + count))
-  proof lemmas.adding_keeps_unavoidable(@network, old @placed, @placed, @firings)
+  proof lemmas.adding_keeps_unavoidable(@network, old @placed, @placed, @recent)
 }
 
 // Returns whether legal firings, at least one, lead from `earlier` to this position.
@@ -260,13 +366,13 @@ pub proof fn repeat_is_endless(earlier: Position, later: Position) {
 
   claim later.is_endless()
 
-  trip = lemmas.minus(later.firings, earlier.firings)
+  trip = lemmas.minus(later.recent, earlier.recent)
   links = later.network.links
   prove every dot in 0..trip.size { links.sum(link => gain(link, trip, dot)) == 0 } by {
-    lemmas.gains_subtract(links, later.firings, earlier.firings, dot)
+    lemmas.gains_subtract(links, later.recent, earlier.recent, dot)
   }
 
   if trip.find_where(count => count > 0) is some(dot) {
-    lemmas.round_trip_never_settles(later.network, later.placed, later.firings, trip, dot)
+    lemmas.round_trip_never_settles(later.network, later.placed, later.recent, trip, dot)
   }
 }

@@ -22,10 +22,10 @@ pub proof fn only_piles_matter(now: Position) {
     prove every rest: Plan { not settles(network, now.piles, rest.firings) } by {
       if settles(network, now.piles, rest.firings) {
         whole = Plan {
-          firings: range_list(0, now.piles.size).map(dot => now.firings[dot] + rest.firings[dot]),
+          firings: range_list(0, now.piles.size).map(dot => now.recent[dot] + rest.firings[dot]),
         }
 
-        prove minus(whole.firings, now.firings) == rest.firings
+        prove minus(whole.firings, now.recent) == rest.firings
         settles_from_here(now, whole)
       }
     }
@@ -33,16 +33,16 @@ pub proof fn only_piles_matter(now: Position) {
 }
 
 proof fn settles_from_here(now: Position, whole: Plan) {
-  require is_at_most(now.firings, whole.firings)
+  require is_at_most(now.recent, whole.firings)
 
-  spec rest = minus(whole.firings, now.firings)
+  spec rest = minus(whole.firings, now.recent)
   claim settles(now.network, now.placed, whole.firings) == settles(now.network, now.piles, rest)
 
   prove every dot in 0..rest.size {
     pile_after(now.network.links, now.placed, whole.firings, dot)
       == pile_after(now.network.links, now.piles, rest, dot)
   } by {
-    gains_subtract(now.network.links, whole.firings, now.firings, dot)
+    gains_subtract(now.network.links, whole.firings, now.recent, dot)
   }
 }
 

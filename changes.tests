@@ -1,0 +1,57 @@
+// Changes the drawing in the middle of a game.
+import ./chips { Game }
+import ./drawings { path, ring }
+import ./forecast { Outcome, Overflow }
+import ./network { BadChange, Link }
+import ./position { Refusal }
+
+test "a drain stops an endless game, and undo sets it going again" {
+  var game = Game([2, 1, 0], ring(3), [])
+  for dot in 0..3 { game.fire(dot) }
+  expect game.repeats() == 3
+
+  game.set_drain(2, true)
+  expect game.piles() == [2, 1, 0] and game.firings() == [1, 1, 1] and game.repeats() is none
+  expect game.forecast() == :settles(Outcome { piles: [1, 0, 2], firings: [2, 2, 1] })
+
+  expect game.undo() and game.drains() == []
+  expect game.repeats() == 3 and game.forecast() == :forever
+}
+
+test "a former drain has what it swallowed back in play" {
+  var game = Game([2, 1, 0], ring(3), [2])
+  _ = game.run_avalanche(100)
+  game.set_drain(2, false)
+  expect game.piles() == [1, 0, 2] and game.ready_dots() == [2] and game.forecast() == :forever
+
+  game.set_drain(2, false)
+  expect game.move_count() == 2
+}
+
+test "nothing repeats across a change, even one that has been changed back" {
+  var game = Game([1, 0], path(2), [])
+  game.fire(0)
+  game.set_drain(0, true)
+  game.set_drain(0, false)
+  expect game.repeats() is none
+  game.fire(1)
+  expect game.repeats() is none
+  game.fire(0)
+  expect game.repeats() == 2
+}
+
+test "a forecast's counts can overflow through the firings before a change" {
+  most = Int.max_value()
+  var game = Game([most, 0], path(2), [])
+  game.fire(0)
+  game.set_drain(1, true)
+  expect game.forecast() == :settles(Outcome { piles: [0, most], firings: [most, 0] })
+
+  expect game.undo()
+  game.fire(1)
+  game.set_drain(1, true)
+  expect game.forecast() fails Overflow.too_many_firings
+
+  game.set_drain(1, false)
+  expect game.forecast() == :forever
+}
