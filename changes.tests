@@ -28,6 +28,42 @@ test "a former drain has what it swallowed back in play" {
   expect game.move_count() == 2
 }
 
+test "a second link is drawn and erased, and repeats begin again from there" {
+  var game = Game([1, 0], path(2), [])
+  game.fire(0)
+  game.fire(1)
+  game.draw_link(1, 0)
+  expect game.links() == [Link { a: 0, b: 1 }, Link { a: 1, b: 0 }]
+  expect game.fire(0) fails Refusal.short_by(1)
+  expect game.repeats() is none
+  expect game.forecast() == :settles(Outcome { piles: [1, 0], firings: [1, 1] })
+
+  game.erase_link(0, 1)
+  expect game.links() == [Link { a: 0, b: 1 }] and game.repeats() is none
+  game.fire(0)
+  expect game.repeats() is none
+  game.fire(1)
+  expect game.repeats() == 2 and game.firings() == [2, 2]
+}
+
+test "erasing a link leaves the others in their order" {
+  var game = Game([0, 0, 0], ring(3) + ring(3), [])
+  (a, b) = each((0, 1), (1, 0))
+  game.erase_link(a, b)
+  expect game.links() == ring(3) + ring(3)[1..]
+}
+
+test "a comparison goes by a loop that has just been drawn" {
+  var game = Game([3, 0], path(2), [1])
+  game.draw_link(0, 0)
+  comparison = game.compare([0, 0, 0], [0, 0])
+  expect comparison.first.played == 2 and comparison.first.mistake == :short_by(1)
+  expect comparison.agreement == :settled_alike
+  for attempt in [comparison.first, comparison.second] {
+    expect attempt.piles == [1, 2] and attempt.firings == [2, 0]
+  }
+}
+
 test "nothing repeats across a change, even one that has been changed back" {
   var game = Game([1, 0], path(2), [])
   game.fire(0)

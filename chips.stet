@@ -11,7 +11,7 @@ import ./comparison { Comparison }
 import ./forecast { Forecast, Overflow, has_countable_links, is_beyond_counting, is_countable }
 import ./network { BadChange, BadInput, Link, Network, is_stray }
 import ./position { Position, Refusal }
-import ./rules { item, link_count, links_between, may_fire }
+import ./rules { item, lacks_latest_link, link_count, links_between, may_fire }
 
 // A game in progress. Dots are numbered from 0, and a list of numbers has one for each dot.
 pub type Game {
@@ -239,10 +239,51 @@ export fn Game.run_avalanche(edit self, max_waves: u64) -> Avalanche {
   record
 }
 
+// Draws a link after all the others. It can be a loop, or join two dots that already have a link.
+export fn Game.draw_link(edit self, a: Int, b: Int) fails BadChange {
+  claim succeeds == (@has_dot(a) and @has_dot(b))
+  claim if fails BadChange(reason) {
+    reason == :no_such_dot(if @has_dot(a) { b } else { a })
+  }
+
+  claim if succeeds { @links() == old @links() + [Link { a, b }] }
+  claim @now.network.is_drain == (old @now).network.is_drain
+  claim @piles() == old @piles() and @firings() == old @firings()
+  claim if succeeds { @is_one_change_after(old self) } else { identical(self, old self) }
+  claim never panics
+
+  @check_dot(a)
+  @check_dot(b)
+  @redraw(@now.network.with_link(a, b))
+}
+
+// Erases the latest link between two dots, which can be named in either order.
+export fn Game.erase_link(edit self, a: Int, b: Int) fails BadChange {
+  claim succeeds == (links_between(old @links(), a, b) > 0)
+  claim if fails BadChange(reason) {
+    if @has_dot(a) and @has_dot(b) {
+      reason == :no_such_link
+    } else {
+      reason == :no_such_dot(if @has_dot(a) { b } else { a })
+    }
+  }
+
+  claim if succeeds { lacks_latest_link(@links(), old @links(), a, b) }
+  claim @now.network.is_drain == (old @now).network.is_drain
+  claim @piles() == old @piles() and @firings() == old @firings()
+  claim if succeeds { @is_one_change_after(old self) } else { identical(self, old self) }
+  claim never panics
+
+  @check_dot(a)
+  @check_dot(b)
+  network = @now.network.without_link(a, b) else fail :no_such_link
+  @redraw(network)
+}
+
 // Makes a dot a drain, or an ordinary dot again. Its pile stays as it is, so a former drain has
 // what it swallowed back in play. Asking for what a dot already is isn't a move.
 export fn Game.set_drain(edit self, dot: Int, is_drain: Bool) fails BadChange {
-  claim succeeds == (0 <= dot < @piles().size)
+  claim succeeds == @has_dot(dot)
   claim if fails BadChange(reason) { reason == :no_such_dot(dot) }
   claim if succeeds {
     @now.network.is_drain == (old @now).network.is_drain.with_item_at(dot, is_drain)
@@ -258,8 +299,7 @@ export fn Game.set_drain(edit self, dot: Int, is_drain: Bool) fails BadChange {
   claim never panics
 
   @check_dot(dot)
-  if @now.network.is_drain[dot] == is_drain { return }
-  @move_to(@now.redrawn(@now.network.with_drain(dot, is_drain), @past.size + 1))
+  if @now.network.is_drain[dot] != is_drain { @redraw(@now.network.with_drain(dot, is_drain)) }
 }
 
 // Takes back the last move. Returns false if there's none.
@@ -276,12 +316,20 @@ fn Game.check_dot(self, dot: Int) fails BadChange {
   if not 0 <= dot < @now.piles.size { fail :no_such_dot(dot) }
 }
 
+fn Game.redraw(edit self, take network: Network) {
+  proved require network.size() == @now.piles.size
+
+  @move_to(@now.redrawn(network, @past.size + 1))
+}
+
 fn Game.move_to(edit self, take next: Position) {
   proved require next.changed_at() == @past.size + 1
     or (next.changed_at() == @now.changed_at() and is_later(next, @now))
 
   @past.push(replace(edit @now, next))
 }
+
+pub spec fn Game.has_dot(self, dot: Int) -> Bool { 0 <= dot < @piles().size }
 
 pub spec fn Game.is_one_move_after(self, before: Game) -> Bool {
   identical(@past, before.past + [before.now]) and @move_count() == before.move_count() + 1

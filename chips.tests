@@ -133,6 +133,8 @@ type Step =
   | fire(Pick)
   | wave
   | avalanche(FewWaves)
+  | draw_link(AnyDot, AnyDot)
+  | erase_link(AnyDot, AnyDot)
   | set_drain(AnyDot, Bool)
   | undo
   | forecast
@@ -166,6 +168,19 @@ test "a game agrees with counters on a table" (sketch: Sketch, steps: List<Step>
       :wave => expect game.fire_wave() == table.fire_wave()
       :avalanche(max_waves) =>
         expect game.run_avalanche(max_waves) == table.run_avalanche(max_waves)
+      :draw_link(a, b) => if [a, b].first_where(dot => not table.has_dot(dot)) is some(stray) {
+        expect game.draw_link(a, b) fails BadChange.no_such_dot(stray)
+      } else {
+        game.draw_link(a, b)
+        table.draw_link(a, b)
+      }
+      :erase_link(a, b) => if [a, b].first_where(dot => not table.has_dot(dot)) is some(stray) {
+        expect game.erase_link(a, b) fails BadChange.no_such_dot(stray)
+      } else if table.erase_link(a, b) {
+        game.erase_link(a, b)
+      } else {
+        expect game.erase_link(a, b) fails BadChange.no_such_link
+      }
       :set_drain(dot, is_drain) => if not table.has_dot(dot) {
         expect game.set_drain(dot, is_drain) fails BadChange.no_such_dot(dot)
       } else {

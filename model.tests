@@ -46,6 +46,24 @@ pub fn Table.fire(edit self, dot: Int) {
   @firings[dot] += 1
 }
 
+pub fn Table.draw_link(edit self, a: Int, b: Int) {
+  @links.push(Link { a, b })
+  @changes += 1
+}
+
+// Returns false if there's no such link.
+pub fn Table.erase_link(edit self, a: Int, b: Int) -> Bool {
+  for at in reverse 0..@links.size {
+    if [@links[at].a, @links[at].b].sorted() == [a, b].sorted() {
+      @links.remove(at)
+      @changes += 1
+      return true
+    }
+  }
+
+  false
+}
+
 pub fn Table.set_drain(edit self, dot: Int, is_drain: Bool) {
   if @drains.has(dot) == is_drain { return }
   if is_drain { @drains.push(dot) } else { @drains.retain(each => each != dot) }

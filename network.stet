@@ -1,5 +1,5 @@
 // The drawing: dots, the links between them, and which dots are drains.
-import ./rules { Region, is_closed, is_increasing, link_count, links_between }
+import ./rules { Region, is_closed, is_increasing, lacks_latest_link, link_count, links_between }
 
 // A line between two dots, which carries counters both ways. Dots are numbered from 0.
 pub data Link { a: Int, b: Int }
@@ -17,6 +17,8 @@ pub type BadInput =
 pub type BadChange =
   // This number isn't one of the dots.
   | no_such_dot(Int)
+  // No link joins the two dots.
+  | no_such_link
 
 pub type Network {
   pub readonly links: List<Link>,
@@ -58,14 +60,9 @@ pub fn Network.new(dot_count: Size, links: [Link], drains: [Int]) -> Network fai
     every dot in 0..dot_count { result.is_drain[dot] == drains.has(dot) }
   }
 
-  var neighbors = List.filled(dot_count, List<Size>())
-  for at, link in links {
-    invariant neighbors.size == dot_count and lists_neighbors(links[..at], neighbors)
-
+  for link in links {
     if not 0 <= link.a < dot_count { fail :no_such_dot(link.a) }
     if not 0 <= link.b < dot_count { fail :no_such_dot(link.b) }
-    neighbors[link.a].push(link.b)
-    if link.a != link.b { neighbors[link.b].push(link.a) }
   }
 
   var is_drain = List.filled(dot_count, false)
@@ -74,11 +71,46 @@ pub fn Network.new(dot_count: Size, links: [Link], drains: [Int]) -> Network fai
     is_drain[drain] = true
   }
 
+  connect(links, is_drain)
+}
+
+fn connect(take links: List<Link>, take is_drain: List<Bool>) -> Network {
+  proved require every link in links { 0 <= link.a < is_drain.size and 0 <= link.b < is_drain.size }
+  claim result.links == links and result.is_drain == is_drain
+
+  var neighbors = List.filled(is_drain.size, List<Size>())
+  for at, link in links {
+    invariant neighbors.size == is_drain.size and lists_neighbors(links[..at], neighbors)
+
+    neighbors[link.a].push(link.b)
+    if link.a != link.b { neighbors[link.b].push(link.a) }
+  }
+
   Network { links, is_drain, neighbors }
 }
 
 // Returns the number of dots, including drains.
 pub fn Network.size(self) -> Size { @neighbors.size }
+
+pub fn Network.with_link(self, a: Size, b: Size) -> Network {
+  proved require a < @size() and b < @size()
+  claim result.links == @links + [Link { a, b }] and result.is_drain == @is_drain
+
+  connect(@links + [Link { a, b }], @is_drain)
+}
+
+// Leaves out the latest link between two dots, or returns none if they have none.
+pub fn Network.without_link(self, a: Int, b: Int) -> Network? {
+  claim (result is none) == (links_between(@links, a, b) == 0)
+  claim if result is some(network) {
+    lacks_latest_link(network.links, @links, a, b) and network.is_drain == @is_drain
+  }
+
+  at = try @links.find_last_where(link => link == Link { a, b } or link == Link { a: b, b: a })
+  var links = @links
+  links.remove(at)
+  connect(links, @is_drain)
+}
 
 pub fn Network.with_drain(self, dot: Size, is_drain: Bool) -> Network {
   proved require dot < @size()

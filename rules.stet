@@ -11,6 +11,15 @@ pub spec fn links_between(links: [Link], one: Int, other: Int) -> Int {
   links.count(link => (link.a == one and link.b == other) or (link.a == other and link.b == one))
 }
 
+// Returns whether `after` is `before`, less the last of its links between two dots.
+pub spec fn lacks_latest_link(after: [Link], before: [Link], one: Int, other: Int) -> Bool {
+  any at, link in before {
+    links_between([link], one, other) == 1
+      and links_between(before[at + 1..], one, other) == 0
+      and after == before.without(at)
+  }
+}
+
 // Returns what a dot holds if `placed` were put down, and each dot then fired as often as `firings`
 // says.
 pub spec fn pile_after(links: [Link], placed: [Int], firings: [Int], dot: Int) -> Int {
