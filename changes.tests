@@ -5,6 +5,23 @@ import ./forecast { Outcome, Overflow }
 import ./network { BadChange, Link }
 import ./position { Refusal }
 
+test "a game is drawn from nothing, played, and undone to nothing" {
+  var game = Game([], [], [])
+  for dot in 0..3 { expect game.add_dot() == dot }
+  for link in ring(3) { game.draw_link(link.a, link.b) }
+  game.set_drain(2, true)
+  game.add(0, 2)
+  game.add(1, 1)
+  expect game.move_count() == 9
+
+  avalanche = game.run_avalanche(100)
+  expect avalanche.ending == :settled and avalanche.waves.size == 2
+  expect game.piles() == [1, 0, 2] and game.firings() == [1, 1, 0]
+
+  for _ in 0..10 { expect game.undo() }
+  expect game.piles() == [] and game.links() == [] and game.drains() == [] and not game.undo()
+}
+
 test "a drain stops an endless game, and undo sets it going again" {
   var game = Game([2, 1, 0], ring(3), [])
   for dot in 0..3 { game.fire(dot) }
@@ -51,6 +68,42 @@ test "erasing a link leaves the others in their order" {
   (a, b) = each((0, 1), (1, 0))
   game.erase_link(a, b)
   expect game.links() == ring(3) + ring(3)[1..]
+}
+
+test "an empty dot is erased, and the higher ones are renumbered until it's undone" {
+  var game = Game([0, 2, 0, 2, 0], path(5), [4])
+  game.fire(3)
+  expect game.erase_dot(1) fails BadChange.holds_counters(2)
+  expect game.erase_dot(4) fails BadChange.holds_counters(1)
+
+  game.fire(1)
+  game.erase_dot(1)
+  expect game.piles() == [1, 2, 0, 1] and game.firings() == [0, 0, 1, 0]
+  expect game.links() == [Link { a: 1, b: 2 }, Link { a: 2, b: 3 }] and game.drains() == [3]
+  expect game.fire(0) fails Refusal.no_links
+  expect game.forecast() == :settles(Outcome { piles: [1, 0, 1, 2], firings: [0, 3, 2, 0] })
+
+  expect game.undo() and game.links() == path(5) and game.drains() == [4]
+  expect game.piles() == [1, 0, 2, 0, 1] and game.firings() == [0, 1, 0, 1, 0]
+}
+
+test "the only dot can be erased with its loop, and a new one has nothing of it" {
+  var game = Game([0], [Link { a: 0, b: 0 }], [0])
+  game.erase_dot(0)
+  expect game.piles() == [] and game.is_settled() and game.repeats() is none
+  expect game.add_dot() == 0 and game.links() == [] and game.drains() == []
+}
+
+test "a change that's refused says why, and isn't a move" {
+  var game = Game([2, 1, 0], ring(3), [])
+  stray = each(3, -1, Int.max_value(), Int.min_value())
+  (a, b) = each((0, stray), (stray, 0), (stray, 7))
+  expect game.draw_link(a, b) fails BadChange.no_such_dot(stray)
+  expect game.erase_link(a, b) fails BadChange.no_such_dot(stray)
+  expect game.erase_dot(stray) fails BadChange.no_such_dot(stray)
+  expect game.set_drain(stray, each(true, false)) fails BadChange.no_such_dot(stray)
+  expect game.erase_link(0, 0) fails BadChange.no_such_link
+  expect not game.undo() and game.piles() == [2, 1, 0] and game.links() == ring(3)
 }
 
 test "a comparison goes by a loop that has just been drawn" {

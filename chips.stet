@@ -11,7 +11,7 @@ import ./comparison { Comparison }
 import ./forecast { Forecast, Overflow, has_countable_links, is_beyond_counting, is_countable }
 import ./network { BadChange, BadInput, Link, Network, is_stray }
 import ./position { Position, Refusal }
-import ./rules { item, lacks_latest_link, link_count, links_between, may_fire }
+import ./rules { item, lacks_dot, lacks_latest_link, link_count, links_between, may_fire }
 
 // A game in progress. Dots are numbered from 0, and a list of numbers has one for each dot.
 pub type Game {
@@ -237,6 +237,40 @@ export fn Game.run_avalanche(edit self, max_waves: u64) -> Avalanche {
   record = avalanche.run(edit next, max_waves)
   if not record.waves.is_empty() { @move_to(next) }
   record
+}
+
+// Adds an ordinary dot with no links, counters or firings, and returns its number.
+export fn Game.add_dot(edit self) -> Int {
+  claim result == old @piles().size and @is_one_change_after(old self)
+  claim @links() == old @links() and @now.network.is_drain == (old @now).network.is_drain + [false]
+  claim @piles() == old @piles() + [0] and @firings() == old @firings() + [0]
+  claim never panics
+
+  @move_to(@now.with_dot(@past.size + 1))
+  @now.piles.size - 1
+}
+
+// Erases a dot that holds no counters, with its links. Each higher dot's number goes down by one.
+export fn Game.erase_dot(edit self, dot: Int) fails BadChange {
+  claim succeeds == ((old self).has_dot(dot) and old @piles()[dot] == 0)
+  claim if fails BadChange(reason) {
+    reason == if @has_dot(dot) { :holds_counters(@piles()[dot]) } else { :no_such_dot(dot) }
+  }
+
+  claim if succeeds {
+    lacks_dot(@links(), old @links(), dot)
+      and @now.network.is_drain == (old @now).network.is_drain.without(dot)
+      and @piles() == (old @piles()).without(dot)
+      and @firings() == (old @firings()).without(dot)
+  }
+
+  claim if succeeds { @is_one_change_after(old self) } else { identical(self, old self) }
+  claim @piles().sum() == old @piles().sum()
+  claim never panics
+
+  @check_dot(dot)
+  if @now.piles[dot] > 0 { fail :holds_counters(@now.piles[dot]) }
+  @move_to(@now.without_dot(dot, @past.size + 1))
 }
 
 // Draws a link after all the others. It can be a loop, or join two dots that already have a link.

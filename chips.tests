@@ -133,6 +133,8 @@ type Step =
   | fire(Pick)
   | wave
   | avalanche(FewWaves)
+  | add_dot
+  | erase_dot(AnyDot)
   | draw_link(AnyDot, AnyDot)
   | erase_link(AnyDot, AnyDot)
   | set_drain(AnyDot, Bool)
@@ -168,6 +170,19 @@ test "a game agrees with counters on a table" (sketch: Sketch, steps: List<Step>
       :wave => expect game.fire_wave() == table.fire_wave()
       :avalanche(max_waves) =>
         expect game.run_avalanche(max_waves) == table.run_avalanche(max_waves)
+      :add_dot => {
+        expect game.add_dot() == table.piles.size
+        table.add_dot()
+      }
+      :erase_dot(dot) => if not table.has_dot(dot) {
+        expect game.erase_dot(dot) fails BadChange.no_such_dot(dot)
+      } else if table.piles[dot] != 0 {
+        expect game.erase_dot(dot) fails BadChange.holds_counters(count)
+          and count == table.piles[dot]
+      } else {
+        game.erase_dot(dot)
+        table.erase_dot(dot)
+      }
       :draw_link(a, b) => if [a, b].first_where(dot => not table.has_dot(dot)) is some(stray) {
         expect game.draw_link(a, b) fails BadChange.no_such_dot(stray)
       } else {

@@ -46,6 +46,22 @@ pub fn Table.fire(edit self, dot: Int) {
   @firings[dot] += 1
 }
 
+pub fn Table.add_dot(edit self) {
+  @piles.push(0)
+  @firings.push(0)
+  @changes += 1
+}
+
+// Lines up the dots that are left, and numbers each by its place in the line.
+pub fn Table.erase_dot(edit self, erased: Int) {
+  left = List.filled_by(@piles.size, dot => Int(dot)).filter(dot => dot != erased)
+  @links = @links.filter_map(link => Link { a: try left.find(link.a), b: try left.find(link.b) })
+  @drains = @drains.filter_map(drain => left.find(drain).map(dot => Int(dot)))
+  @piles = left.map(dot => @piles[dot])
+  @firings = left.map(dot => @firings[dot])
+  @changes += 1
+}
+
 pub fn Table.draw_link(edit self, a: Int, b: Int) {
   @links.push(Link { a, b })
   @changes += 1

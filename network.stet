@@ -1,5 +1,7 @@
 // The drawing: dots, the links between them, and which dots are drains.
-import ./rules { Region, is_closed, is_increasing, lacks_latest_link, link_count, links_between }
+import ./rules {
+  Region, is_closed, is_increasing, lacks_dot, lacks_latest_link, link_count, links_between,
+}
 
 // A line between two dots, which carries counters both ways. Dots are numbered from 0.
 pub data Link { a: Int, b: Int }
@@ -19,6 +21,8 @@ pub type BadChange =
   | no_such_dot(Int)
   // No link joins the two dots.
   | no_such_link
+  // The dot to erase holds this many counters, or has swallowed them.
+  | holds_counters(Int)
 
 pub type Network {
   pub readonly links: List<Link>,
@@ -91,6 +95,28 @@ fn connect(take links: List<Link>, take is_drain: List<Bool>) -> Network {
 
 // Returns the number of dots, including drains.
 pub fn Network.size(self) -> Size { @neighbors.size }
+
+pub fn Network.with_dot(self) -> Network {
+  claim result.links == @links and result.is_drain == @is_drain + [false]
+
+  connect(@links, @is_drain + [false])
+}
+
+// Leaves out a dot and its links, and takes one off each higher dot's number.
+pub fn Network.without_dot(self, dot: Size) -> Network {
+  proved require dot < @size()
+  claim result.is_drain == @is_drain.without(dot) and lacks_dot(result.links, @links, dot)
+
+  var links = @links, is_drain = @is_drain
+  links.retain(link => link.a != dot and link.b != dot)
+  for edit link in links {
+    if link.a > dot { link.a -= 1 }
+    if link.b > dot { link.b -= 1 }
+  }
+
+  is_drain.remove(dot)
+  connect(links, is_drain)
+}
 
 pub fn Network.with_link(self, a: Size, b: Size) -> Network {
   proved require a < @size() and b < @size()

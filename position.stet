@@ -2,8 +2,8 @@
 import ./lemmas
 import ./network { BadInput, Network }
 import ./rules {
-  gain, is_at_most, is_increasing, is_next_wave, is_unavoidable, item, link_count, links_between,
-  may_fire, never_settles, once_each, pile_after, settles,
+  gain, is_at_most, is_increasing, is_next_wave, is_unavoidable, item, lacks_dot, link_count,
+  links_between, may_fire, never_settles, once_each, pile_after, settles,
 }
 
 // Why a dot can't fire.
@@ -144,6 +144,28 @@ pub fn Position.redrawn(self, take network: Network, move_number: Size) -> Posit
   claim result.piles == @piles and result.firings == @firings
 
   resume(network, @piles, @firings, @total, move_number)
+}
+
+pub fn Position.with_dot(self, move_number: Size) -> Position {
+  claim result.network.links == @network.links and result.begins_afresh_at(move_number)
+  claim result.network.is_drain == @network.is_drain + [false]
+  claim result.piles == @piles + [0] and result.firings == @firings + [0]
+
+  resume(@network.with_dot(), @piles + [0], @firings + [0], @total, move_number)
+}
+
+// Each caller has to prove that no counter would be lost with the dot.
+pub fn Position.without_dot(self, dot: Size, move_number: Size) -> Position {
+  proved require dot < @piles.size and @piles[dot] == 0
+  claim lacks_dot(result.network.links, @network.links, dot)
+    and result.begins_afresh_at(move_number)
+  claim result.network.is_drain == @network.is_drain.without(dot)
+  claim result.piles == @piles.without(dot) and result.firings == @firings.without(dot)
+
+  var piles = @piles, firings = @firings
+  piles.remove(dot)
+  firings.remove(dot)
+  resume(@network.without_dot(dot), piles, firings, @total, move_number)
 }
 
 fn resume(

@@ -20,6 +20,20 @@ pub spec fn lacks_latest_link(after: [Link], before: [Link], one: Int, other: In
   }
 }
 
+// Returns whether `after` has just the links of `before` that don't touch an erased dot, in the
+// same order, and each joins the same dots under their new numbers.
+pub spec fn lacks_dot(after: [Link], before: [Link], erased: Int) -> Bool {
+  kept = before.filter(link => link.a != erased and link.b != erased)
+  after.size == kept.size and every at, link in after {
+    former_number(link.a, erased) == kept[at].a and former_number(link.b, erased) == kept[at].b
+  }
+}
+
+// Returns the number that a dot had before another was erased.
+spec fn former_number(dot: Int, erased: Int) -> Int {
+  if dot < erased { dot } else { dot + 1 }
+}
+
 // Returns what a dot holds if `placed` were put down, and each dot then fired as often as `firings`
 // says.
 pub spec fn pile_after(links: [Link], placed: [Int], firings: [Int], dot: Int) -> Int {
