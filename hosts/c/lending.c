@@ -1,22 +1,26 @@
-// Holds on to the lent piles and firings through every call that isn't a move or an undo.
+// Holds on to the lent piles, firings and links through every call that isn't a move or an undo.
 #include "chips.h"
 #include "expect.h"
 
-enum { DOT_COUNT = 4 };
+enum { DOT_COUNT = 4, LINK_COUNT = 2 };
 
 // Dots 0, 1 and the drain 2 are in a row, and dot 3 has no links.
-static const chips_LinkSlice row = {(const chips_Link[]){{.a = 0, .b = 1}, {.a = 1, .b = 2}}, 2};
+static const chips_LinkSlice row = {(const chips_Link[]){{.a = 0, .b = 1}, {.a = 1, .b = 2}}, LINK_COUNT};
 
 // What the game lent, and a copy of what that said.
 typedef struct {
   chips_IntSlice piles, firings;
+  chips_LinkSlice links;
   int64_t piles_then[DOT_COUNT], firings_then[DOT_COUNT];
+  chips_Link links_then[LINK_COUNT];
 } Loan;
 
 static Loan borrow(const chips_Game *game) {
-  Loan loan = {.piles = chips_Game_piles(game), .firings = chips_Game_firings(game)};
+  Loan loan = {
+    .piles = chips_Game_piles(game), .firings = chips_Game_firings(game), .links = chips_Game_links(game)};
   memcpy(loan.piles_then, loan.piles.data, sizeof loan.piles_then);
   memcpy(loan.firings_then, loan.firings.data, sizeof loan.firings_then);
+  memcpy(loan.links_then, loan.links.data, sizeof loan.links_then);
   return loan;
 }
 
@@ -24,6 +28,8 @@ static Loan borrow(const chips_Game *game) {
 static bool lasts(const Loan *loan, const chips_Game *game) {
   return chips_Game_piles(game).data == loan->piles.data &&
          chips_Game_firings(game).data == loan->firings.data &&
+         chips_Game_links(game).data == loan->links.data &&
+         has_links(game, loan->links_then, LINK_COUNT) &&
          are_equal(loan->piles, (chips_IntSlice){loan->piles_then, DOT_COUNT}) &&
          are_equal(loan->firings, (chips_IntSlice){loan->firings_then, DOT_COUNT});
 }
@@ -48,8 +54,31 @@ static void test_refused_calls(chips_Game *game) {
   }
 }
 
+static bool is_refused(chips_NothingOrBadChange changed, uint8_t reason) {
+  return changed.kind == chips_NothingOrBadChange_failed && changed.failed.kind == reason;
+}
+
+static bool is_stray(chips_NothingOrBadChange changed, int64_t dot) {
+  return is_refused(changed, chips_BadChange_no_such_dot) && changed.failed.no_such_dot == dot;
+}
+
+static void test_refused_changes(chips_Game *game) {
+  Loan loan = borrow(game);
+  EXPECT(is_stray(chips_Game_draw_link(game, 0, DOT_COUNT), DOT_COUNT) && lasts(&loan, game));
+  EXPECT(is_stray(chips_Game_erase_link(game, 0, DOT_COUNT), DOT_COUNT) && lasts(&loan, game));
+  EXPECT(is_stray(chips_Game_erase_dot(game, DOT_COUNT), DOT_COUNT) && lasts(&loan, game));
+  EXPECT(is_stray(chips_Game_set_drain(game, -1, true), -1) && lasts(&loan, game));
+  EXPECT(is_refused(chips_Game_erase_link(game, 0, 0), chips_BadChange_no_such_link) && lasts(&loan, game));
+
+  chips_NothingOrBadChange erased = chips_Game_erase_dot(game, 3);
+  EXPECT(is_refused(erased, chips_BadChange_holds_counters) && erased.failed.holds_counters == 5);
+  EXPECT(lasts(&loan, game));
+}
+
 static void test_calls_that_do_nothing(chips_Game *game) {
   Loan loan = borrow(game);
+  EXPECT(chips_Game_set_drain(game, 2, true).kind == chips_NothingOrBadChange_ok && lasts(&loan, game));
+  EXPECT(chips_Game_set_drain(game, 1, false).kind == chips_NothingOrBadChange_ok && lasts(&loan, game));
   EXPECT(chips_Game_add(game, 0, 0).kind == chips_NothingOrBadInput_ok && lasts(&loan, game));
 
   chips_Avalanche avalanche = chips_Game_run_avalanche(game, chips_Game_is_settled(game) ? 100 : 0);
@@ -73,20 +102,23 @@ static void test_questions(const chips_Game *game) {
   chips_ForecastOrOverflow forecast = chips_Game_forecast(game);
   EXPECT(forecast.kind == chips_ForecastOrOverflow_ok && !chips_Game_repeats(game).is_some);
 
-  // This is how a caller changes the drawing, and keeps the counters.
-  chips_GameOrBadInput redrawn = chips_Game_new(loan.piles, row, INTS(0));
-  EXPECT(redrawn.kind == chips_GameOrBadInput_ok);
-  EXPECT(chips_Game_add(&redrawn.ok, 1, 1).kind == chips_NothingOrBadInput_ok);
+  // This is how a caller begins a second game from this position.
+  chips_IntList drains = chips_Game_drains(game);
+  chips_GameOrBadInput second = chips_Game_new(loan.piles, loan.links, SLICE(drains));
+  EXPECT(second.kind == chips_GameOrBadInput_ok);
+  EXPECT(chips_Game_add(&second.ok, 1, 1).kind == chips_NothingOrBadInput_ok);
 
+  chips_drop_IntList(&drains);
   chips_drop_IntList(&ready);
   chips_drop_Comparison(&comparison);
   chips_drop_Forecast(&forecast.ok);
-  chips_drop_Game(&redrawn.ok);
+  chips_drop_Game(&second.ok);
   EXPECT(lasts(&loan, game));
 }
 
 static void test_all(chips_Game *game) {
   test_refused_calls(game);
+  test_refused_changes(game);
   test_calls_that_do_nothing(game);
   test_questions(game);
 }
@@ -105,5 +137,9 @@ int main(void) {
 
   EXPECT(chips_Game_undo(game));
   test_all(game);
+
+  EXPECT(chips_Game_set_drain(game, 3, true).kind == chips_NothingOrBadChange_ok);
+  EXPECT(chips_Game_set_drain(game, 3, false).kind == chips_NothingOrBadChange_ok);
+  test_all(game);  // The drawing has been changed, and changed back.
   chips_drop_Game(game);
 }

@@ -68,7 +68,11 @@ static void finish(chips_Game *game) {
 }
 
 // These are all of the calls that allocate. Those from ADD on edit the game.
-typedef enum { NEW, READY_DOTS, FORECAST, COMPARE, ADD, FIRE, FIRE_WAVE, RUN_AVALANCHE, CALL_COUNT } Call;
+typedef enum {
+  NEW, READY_DOTS, DRAINS, FORECAST, COMPARE,
+  ADD, FIRE, FIRE_WAVE, RUN_AVALANCHE, ADD_DOT, ERASE_DOT, DRAW_LINK, ERASE_LINK, SET_DRAIN,
+  CALL_COUNT
+} Call;
 
 static void make(Call call, chips_Game *game) {
   if (call == NEW) {
@@ -78,6 +82,10 @@ static void make(Call call, chips_Game *game) {
     chips_IntList dots = call == READY_DOTS ? chips_Game_ready_dots(game) : chips_Game_fire_wave(game);
     EXPECT(HOLDS(dots, 2));
     chips_drop_IntList(&dots);
+  } else if (call == DRAINS) {
+    chips_IntList drains = chips_Game_drains(game);
+    EXPECT(HOLDS(drains, 0));
+    chips_drop_IntList(&drains);
   } else if (call == FORECAST) {
     chips_ForecastOrOverflow forecast = chips_Game_forecast(game);
     EXPECT(forecast.kind == chips_ForecastOrOverflow_ok && forecast.ok.kind == chips_Forecast_settles);
@@ -90,6 +98,16 @@ static void make(Call call, chips_Game *game) {
     EXPECT(chips_Game_add(game, 3, 1).kind == chips_NothingOrBadInput_ok);
   } else if (call == FIRE) {
     EXPECT(chips_Game_fire(game, 2).kind == chips_NothingOrRefusal_ok);
+  } else if (call == ADD_DOT) {
+    EXPECT(chips_Game_add_dot(game) == DOT_COUNT);
+  } else if (call == ERASE_DOT) {
+    EXPECT(chips_Game_erase_dot(game, 3).kind == chips_NothingOrBadChange_ok);
+  } else if (call == DRAW_LINK) {
+    EXPECT(chips_Game_draw_link(game, 1, 3).kind == chips_NothingOrBadChange_ok);
+  } else if (call == ERASE_LINK) {
+    EXPECT(chips_Game_erase_link(game, 1, 2).kind == chips_NothingOrBadChange_ok);
+  } else if (call == SET_DRAIN) {
+    EXPECT(chips_Game_set_drain(game, 3, true).kind == chips_NothingOrBadChange_ok);
   } else {
     chips_Avalanche avalanche = chips_Game_run_avalanche(game, 100);
     EXPECT(avalanche.ending.kind == chips_Ending_settled);
@@ -154,6 +172,19 @@ static void test_heap_limit(void) {
   EXPECT(block_count == 0);
 }
 
+// Undo needs no memory, so a leader who is short of it can always take changes back.
+static void test_undo_of_changes(void) {
+  chips_Game game = begin();
+  for (Call call = SET_DRAIN; call >= ERASE_DOT; call--) make(call, &game);
+  chips_Game_add_dot(&game);
+
+  allocations_left = 0;
+  while (chips_Game_move_count(&game) > 1) EXPECT(chips_Game_undo(&game));
+  allocations_left = NO_LIMIT;
+  finish(&game);
+  EXPECT(block_count == 0);
+}
+
 static void test_without_try(void) {
   pid_t child = fork();
   if (child == 0) {
@@ -181,5 +212,6 @@ int main(void) {
   }
 
   test_heap_limit();
+  test_undo_of_changes();
   test_without_try();
 }

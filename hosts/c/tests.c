@@ -36,6 +36,24 @@ static void test_reading_the_drawing(void) {
   chips_drop_Game(&game);
 }
 
+static bool is_ok(chips_NothingOrBadChange changed) { return changed.kind == chips_NothingOrBadChange_ok; }
+
+static void test_changing_the_drawing(void) {
+  chips_Game game = triangle_game(INTS(0, 2, 1), no_drains);
+  EXPECT(chips_Game_add_dot(&game) == 3 && is_ok(chips_Game_draw_link(&game, 3, 1)));
+  EXPECT(is_ok(chips_Game_erase_link(&game, 2, 1)) && is_ok(chips_Game_set_drain(&game, 3, true)));
+  EXPECT(is_ok(chips_Game_erase_dot(&game, 0)));
+
+  chips_IntList drains = chips_Game_drains(&game);
+  EXPECT(HAS_LINKS(&game, {2, 0}) && HOLDS(drains, 2) && HOLDS(chips_Game_piles(&game), 2, 1, 0));
+  EXPECT(chips_Game_move_count(&game) == 5);
+
+  while (chips_Game_undo(&game)) {}
+  EXPECT(HAS_LINKS(&game, {0, 1}, {1, 2}, {2, 0}) && HOLDS(chips_Game_piles(&game), 0, 2, 1));
+  chips_drop_IntList(&drains);
+  chips_drop_Game(&game);
+}
+
 static void test_firing(void) {
   chips_Game game = triangle_game(INTS(1, 0, 0), INTS(2));
   chips_NothingOrRefusal fired = chips_Game_fire(&game, 0);
@@ -144,6 +162,7 @@ static void test_comparison(void) {
 int main(void) {
   test_bad_input();
   test_reading_the_drawing();
+  test_changing_the_drawing();
   test_firing();
   test_undo();
   test_wave();
