@@ -78,7 +78,8 @@ pub fn Network.new(dot_count: Size, links: [Link], drains: [Int]) -> Network fai
   connect(links, is_drain)
 }
 
-fn connect(take links: List<Link>, take is_drain: List<Bool>) -> Network {
+// Undo keeps every drawing, so this copies the lists, which leaves out their spare room.
+fn connect(links: [Link], is_drain: [Bool]) -> Network {
   proved require every link in links { 0 <= link.a < is_drain.size and 0 <= link.b < is_drain.size }
   claim result.links == links and result.is_drain == is_drain
 

@@ -168,10 +168,11 @@ pub fn Position.without_dot(self, dot: Size, move_number: Size) -> Position {
   resume(@network.without_dot(dot), piles, firings, @total, move_number)
 }
 
+// Undo keeps every position, so this copies the lists, which leaves out their spare room.
 fn resume(
   take network: Network,
-  take piles: List<Int>,
-  take firings: List<Int>,
+  piles: [Int],
+  firings: [Int],
   total: Int,
   move_number: Size,
 ) -> Position {
