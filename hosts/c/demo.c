@@ -79,6 +79,21 @@ static void show_avalanche(chips_Game *game) {
   chips_drop_Avalanche(&avalanche);
 }
 
+// Reads the drawing back from the game, as a leader would after an undo.
+static void show_drawing(const chips_Game *game) {
+  chips_LinkSlice links = chips_Game_links(game);
+  printf("  links:");
+  for (size_t at = 0; at < links.size; at++) {
+    printf(" %c%c", (int)('A' + links.data[at].a), (int)('A' + links.data[at].b));
+  }
+
+  chips_IntList drains = chips_Game_drains(game);
+  printf(", drains:%s", drains.size == 0 ? " none" : "");
+  for (size_t at = 0; at < drains.size; at++) printf(" %c", (int)('A' + drains.data[at]));
+  printf("\n");
+  chips_drop_IntList(&drains);
+}
+
 static void show_attempt(const char *child, chips_IntSlice order, const chips_Attempt *attempt) {
   print_fired(child, order.data, (size_t)attempt->played, attempt->piles.data);
   if (attempt->mistake.is_some) printf("  %c can't fire next.\n", (int)('A' + order.data[attempt->played]));
@@ -115,5 +130,17 @@ int main(void) {
   puts("");
   game = begin("With no drain", INTS(piles), (chips_IntSlice){0});
   show_avalanche(&game);
+
+  puts("\nWhat if C were a drain?");
+  if (chips_Game_set_drain(&game, C, true).kind != chips_NothingOrBadChange_ok) give_up("C isn't a dot.");
+  show_drawing(&game);
+  show_avalanche(&game);
+
+  puts("\nUndo the avalanche, and the drain");
+  chips_Game_undo(&game);
+  chips_Game_undo(&game);
+  show_drawing(&game);
+  print_row("start", chips_Game_piles(&game).data);
+  show_forecast(&game);
   chips_drop_Game(&game);
 }

@@ -25,3 +25,18 @@ With no drain                 A  B  C  D  E
   wave 3 fires D E            3  2  1  1  0
   times fired                 1  1  1  1  1
   The last 3 waves repeat.
+
+What if C were a drain?
+  links: AB AC BD CD AE BE, drains: C
+  start                       3  2  1  1  0
+  This will settle.
+  wave 1 fires A              0  3  2  1  1
+  wave 2 fires B              1  0  2  2  2
+  wave 3 fires D E            2  2  3  0  0
+  times fired                 1  1  0  1  1
+  It has settled.
+
+Undo the avalanche, and the drain
+  links: AB AC BD CD AE BE, drains: none
+  start                       3  2  1  1  0
+  This won't ever settle.
