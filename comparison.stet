@@ -55,6 +55,7 @@ fn play(edit now: Position, order: [Int]) -> Attempt {
   var played: Size = 0, mistake: Refusal? = none
   while played < order.size {
     invariant played <= order.size and mistake is none and now.has_same_start(old now)
+    invariant now.recent == now.firings
 
     // So no count can fill up.
     invariant every count in now.firings { count <= played }

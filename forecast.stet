@@ -39,6 +39,7 @@ pub fn of(start: Position) -> Forecast fails Overflow {
 fn goes_on_forever(start: Position) -> Bool fails Overflow {
   claim if succeeds { result == start.is_endless() }
   claim if has_countable_links(start.network) { succeeds }
+  claim never panics
 
   network = start.network
   never_fires = List.filled_by(network.size(), dot => {
@@ -68,6 +69,7 @@ fn play_out(start: Position) -> Forecast fails Overflow {
   claim if succeeds { result.is_true_of(start) } else { is_beyond_counting(start) }
   claim if is_countable(start) { succeeds }
   claim terminates
+  claim never panics
 
   var now = start, checked_when_unfired = -1
 
@@ -105,6 +107,7 @@ fn sweep(edit now: Position) fails Overflow {
 
   claim is_at_most(old now.firings, now.firings)
   claim if succeeds and not (old now).is_settled() { now.firings.sum() > old now.firings.sum() }
+  claim never panics
 
   for dot in 0..now.piles.size {
     invariant every later in dot..now.piles.size { now.firings[later] == old now.firings[later] }
