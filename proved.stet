@@ -2,7 +2,7 @@
 import ./chips { Game }
 import ./forecast { Forecast }
 import ./position { Position, Refusal }
-import ./rules { is_at_most, item, may_fire }
+import ./rules { is_at_most, item, may_fire, settles }
 
 // If one order settles a game, then no other fires any dot more often, so every order comes to an
 // end. And any other that settles it has the same piles and firing counts.
@@ -15,7 +15,7 @@ pub proof fn order_does_not_matter(settled: Position, other: Position) {
   }
 }
 
-// However a game is played on after a forecast, it does as the forecast said.
+// However a game is played on that drawing after a forecast, it does as the forecast said.
 pub proof fn forecast_comes_true(forecast: Forecast, start: Position, later: Position) {
   require forecast.is_true_of(start), later.has_same_start(start)
 
@@ -24,6 +24,38 @@ pub proof fn forecast_comes_true(forecast: Forecast, start: Position, later: Pos
       and later.is_settled() == (later.firings == outcome.firings)
       and (if later.is_settled() { later.piles == outcome.piles })
     :forever => not later.is_settled()
+  }
+}
+
+// A change leaves a game just where a new one would begin, with that drawing and those piles. This
+// says that their forecasts agree, apart from the counts so far. The claims on the other calls
+// already give their results in terms of the links, the drains and the piles alone.
+pub proof fn forecast_is_as_in_a_new_game(
+  changed: Position,
+  forecast: Forecast,
+  fresh: Position,
+  fresh_forecast: Forecast,
+) {
+  require changed.begins_afresh_at(changed.changed_at()), forecast.is_true_of(changed)
+  require fresh.last_change is none, every count in fresh.firings { count == 0 }
+  require fresh.network.links == changed.network.links, fresh.piles == changed.piles
+  require fresh.network.is_drain == changed.network.is_drain, fresh_forecast.is_true_of(fresh)
+
+  claim (forecast is :forever) == (fresh_forecast is :forever)
+  claim if forecast is :settles(outcome) and fresh_forecast is :settles(fresh_outcome) {
+    outcome.piles == fresh_outcome.piles and every dot, count in outcome.firings {
+      count == changed.firings[dot] + fresh_outcome.firings[dot]
+    }
+  }
+
+  prove fresh.placed == changed.placed
+
+  if forecast is :settles(outcome) {
+    prove settles(fresh.network, fresh.placed, changed.since_change(outcome.firings))
+  }
+
+  if fresh_forecast is :settles(outcome) {
+    prove settles(changed.network, changed.placed, fresh.since_change(outcome.firings))
   }
 }
 
