@@ -1,6 +1,6 @@
 # Notes
 ## Open questions about the spec
-None.
+- Can a position repeat one from before a drag? The ticket doesn't say. For now it can't, as with added counters and changes to the drawing. A repeat tells the leader that the game never settles, and a counter that's dragged away and back would say that of a game that has settled, against rule 4.
 
 ## What must always hold
 1. A dot fires only when it holds at least one counter for each of its links, and then it sends one along each. A drain never fires.
@@ -13,7 +13,8 @@ None.
 8. The piles, firings and links that a C caller was lent last until the next move or undo.
 9. Running out of memory inside `chips_TRY` doesn't end the C program.
 10. Changing the drawing never makes, loses or moves a counter, and never alters a remaining dot's firing count.
-11. After any changes, the game plays on just as a new game with that drawing and those piles would, apart from the earlier firing counts and what can be undone.
+11. After any changes or drags, the game plays on just as a new game with that drawing and those piles would, apart from the earlier firing counts and what can be undone.
+12. A drag never makes or loses a counter, and alters only the two piles that it names.
 
 ## Other rules
 - A dot with no links never fires, and keeps its counters.
@@ -22,7 +23,7 @@ None.
 - Counters that are put on a drain are swallowed at once. Naming a drain twice is the same as naming it once.
 - A drain is refused as `drain`, even if it has no links. Any other dot with no links is refused as `no_links`, whatever it holds.
 - If several things are wrong with a new game's drawing or with counters, the failure names just one of them.
-- Undo takes back one call that added counters, fired something or changed the drawing, all in one sequence. A call that did none of those isn't a move. There's no redo.
+- Undo takes back one call that added or dragged counters, fired something or changed the drawing, all in one sequence. A call that did none of those isn't a move. There's no redo.
 - A whole avalanche is one move. The piles in the middle of a finished one aren't positions, so nothing later repeats them.
 - Nothing repeats across added counters, even if the drains have swallowed as many as were added.
 - A forecast has no limit on its work.
@@ -41,3 +42,15 @@ None.
 - Firing counts carry on through a change, also for a dot that becomes a drain, and a forecast's counts include the earlier firings.
 - A position never repeats one from before a change, even if the drawing has been changed back. Undoing the change makes the earlier positions count again.
 - On 400 dots, each of a thousand changes has to feel instant. A game whose drawing never changes mustn't be slowed by any of this.
+
+### Dragging counters
+- Counters can be dragged from a dot to any other, linked or not. Those that land on a drain are swallowed at once.
+- A drag is one move and fires nothing. Firing counts carry on through it, and a forecast's counts include the earlier firings.
+- A drag is refused for the first of these that fits:
+  1. `no_such_dot`, naming the number that isn't a dot, or the one dragged from if neither is.
+  2. `negative_count`, naming the count.
+  3. `drain`, if the dot dragged from is one.
+  4. `short_by`, with how many counters that dot lacks.
+- If none fits, then dragging no counters, or from a dot to itself, succeeds and isn't a move.
+- A position never repeats one from before a drag, even if the counters have been dragged back. Undoing the drag makes the earlier positions count again.
+- The memory that a drag keeps for undo mustn't grow with the number of links. A game in which nothing is dragged mustn't be slowed by any of this.
