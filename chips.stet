@@ -10,7 +10,7 @@ import ./avalanche { Avalanche }
 import ./comparison { Comparison }
 import ./forecast { Forecast, Overflow, has_countable_links, is_beyond_counting, is_countable }
 import ./network { BadChange, BadInput, Link, Network, is_stray }
-import ./position { Position, Refusal }
+import ./position { BadDrag, Position, Refusal }
 import ./rules { item, lacks_dot, lacks_latest_link, link_count, links_between, may_fire }
 
 // A game in progress. Dots are numbered from 0, and a list of numbers has one for each dot.
@@ -26,8 +26,8 @@ pub type Game {
     every i in @past[j].changed_at()..j { is_later(@past[j], @past[i]) }
   }
 
-// Between changes to the drawing, each move adds counters or else fires something, so a game never
-// stands still.
+// Between drags and changes to the drawing, each move adds counters or else fires something, so a
+// game never stands still.
 spec fn is_later(later: Position, earlier: Position) -> Bool {
   later.piles.sum() > earlier.piles.sum() or later.has_fired_since(earlier)
 }
@@ -81,8 +81,8 @@ export fn Game.drains(self) -> List<Int> {
   @now.network.drains()
 }
 
-// Returns how many moves can be undone. A move is a call that added counters, fired something or
-// changed the drawing.
+// Returns how many moves can be undone. A move is a call that added or dragged counters, fired
+// something or changed the drawing.
 export fn Game.move_count(self) -> Int { @past.size }
 
 // Returns the dots that can fire, in increasing order.
@@ -102,8 +102,8 @@ export fn Game.is_settled(self) -> Bool {
 }
 
 // Returns how many moves ago the piles were last as they are now, or none if no move began with
-// them. It doesn't look at the piles in the middle of an avalanche, or from before the last change
-// to the drawing. A game that has repeated a position never settles on this drawing, in any order.
+// them. It doesn't look at the piles in the middle of an avalanche, or from before the last drag or
+// change to the drawing. No order of firings settles a game that has repeated a position.
 export fn Game.repeats(self) -> Int? {
   claim (result is none)
     == every at in @now.changed_at()..@past.size { @past[at].piles != @piles() }
@@ -122,8 +122,8 @@ export fn Game.repeats(self) -> Int? {
   since_change.size - at
 }
 
-// Says whether the game will settle if no counters are added and the drawing stays as it is, and if
-// so, how. Its counts include the firings so far. It makes no move.
+// Says whether the game will settle if no counters are added or dragged and the drawing stays as it
+// is, and if so, how. Its counts include the firings so far. It makes no move.
 export fn Game.forecast(self) -> Forecast fails Overflow {
   claim if succeeds { result.is_true_of(@now) } else { is_beyond_counting(@now) }
   claim if is_countable(@now) { succeeds }
@@ -178,6 +178,45 @@ export fn Game.add(edit self, dot: Int, count: Int) fails BadInput {
   var next = @now
   next.add(dot, count)
   if count > 0 { @move_to(next) }
+}
+
+// Drags counters from one dot to any other, linked or not, and fires nothing. A drain swallows them
+// at once. Dragging none, or from a dot to itself, isn't a move.
+export fn Game.drag(edit self, from: Int, to: Int, count: Int) fails BadDrag {
+  spec has_both = (old self).has_dot(from) and (old self).has_dot(to)
+  spec is_from_drain = (old self).has_dot(from) and (old @now).network.is_drain[from]
+  spec held = item(old @piles(), from)
+
+  claim succeeds == (has_both and not is_from_drain and 0 <= count <= held)
+  claim if fails BadDrag(reason) {
+    match reason {
+      :no_such_dot(named) => not has_both and named == if @has_dot(from) { to } else { from }
+      :negative_count(named) => has_both and named == count < 0
+      :drain => has_both and count >= 0 and is_from_drain
+      :short_by(lack) => has_both and not is_from_drain and lack == count - held > 0
+    }
+  }
+
+  claim if succeeds and count > 0 and from != to {
+    @piles()[from] == held - count
+      and @piles()[to] == old @piles()[to] + count
+      and @is_one_change_after(old self)
+  } else {
+    identical(self, old self)
+  }
+
+  // No counter is made or lost, and nothing else is touched.
+  claim @piles().sum() == old @piles().sum() and @piles().size == old @piles().size
+  claim every dot, pile in @piles() { dot == from or dot == to or pile == old @piles()[dot] }
+  claim @firings() == old @firings() and identical(@now.network, old @now.network)
+  claim never panics
+
+  if not 0 <= from < @now.piles.size { fail :no_such_dot(from) }
+  if not 0 <= to < @now.piles.size { fail :no_such_dot(to) }
+  if count < 0 { fail :negative_count(count) }
+  if @now.network.is_drain[from] { fail :drain }
+  if @now.piles[from] < count { fail :short_by(count - @now.piles[from]) }
+  if count > 0 and from != to { @move_to(@now.dragged(from, to, count, @past.size + 1)) }
 }
 
 // Fires one dot, which sends a counter along each of its links.

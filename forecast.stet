@@ -18,7 +18,7 @@ pub type Forecast =
 
 // The game settles, but some dot would fire more than 2^63 - 1 times. It can only happen if the
 // number of counters times the number of dots, added to a count that was carried through a change
-// to the drawing, is more than that too.
+// to the drawing or a drag, is more than that too.
 pub type Overflow = too_many_firings
 
 // Plays the game out if its counts fit. If they don't, it can still be seen to be endless.
@@ -85,7 +85,7 @@ fn play_out(start: Position) -> Forecast fails Overflow {
 
     proof sum_bounds(now.firings, count => count, 0, Int.max_value())
 
-    // The answer can only change when a dot fires for the first time on this drawing.
+    // The answer can only change when a dot fires for the first time since the last change.
     unfired = now.unfired_count()
     if unfired != checked_when_unfired and has_whole_piece_fired(now) { return :forever }
     checked_when_unfired = unfired
@@ -124,7 +124,7 @@ fn sweep(edit now: Position) fails Overflow {
 
 // Returns whether some dot has no path to one that hasn't fired. Drains never fire, so that's a
 // piece with no drain, and one firing of each of its dots is a round trip. This is Tardos's test.
-// Firings from before the last change say nothing about this drawing, so they don't count.
+// Firings from before the last change say nothing about the game since, so they don't count.
 fn has_whole_piece_fired(now: Position) -> Bool {
   claim if result { now.is_endless() } else { all_reach_unfired(now.network.links, now.recent) }
 

@@ -29,7 +29,19 @@ pub spec fn Refusal.explains(self, network: Network, dot: Int, pile: Int) -> Boo
   }
 }
 
-// A change to the drawing, from which play begins afresh.
+// Why counters weren't dragged. A drag is refused for the first of these that fits.
+pub type BadDrag =
+  // This number isn't one of the dots. If neither is, it's the one dragged from.
+  | no_such_dot(Int)
+  // This number of counters is below zero.
+  | negative_count(Int)
+  // The dot dragged from is a drain, which keeps what it has swallowed.
+  | drain
+  // The dot dragged from holds this many too few.
+  | short_by(Int)
+
+// A change to the drawing, or a drag. Play begins afresh from either, since the firings before it
+// no longer say how the game can end.
 pub data Change {
   // Which move it was, counting from 1.
   move_number: Size,
@@ -40,9 +52,9 @@ pub data Change {
 pub type Position {
   pub readonly network: Frozen<Network>,
   pub readonly last_change: Frozen<Change>?,
-  // The counters that each dot held when this drawing was made, with those put on it by hand since.
+  // The counters that each dot held after the last change, with those put on it by hand since.
   pub readonly placed: ProofOnly<List<Int>>,
-  // How often each dot has fired since this drawing was made.
+  // How often each dot has fired since the last change.
   pub readonly recent: ProofOnly<List<Int>>,
   // The counters on each dot. A drain's pile is what it has swallowed.
   pub readonly piles: List<Int>,
@@ -143,7 +155,7 @@ pub fn Position.redrawn(self, take network: Network, move_number: Size) -> Posit
   claim identical(result.network.value, network) and result.begins_afresh_at(move_number)
   claim result.piles == @piles and result.firings == @firings
 
-  resume(network, @piles, @firings, @total, move_number)
+  resume(Frozen.of(network), @piles, @firings, @total, move_number)
 }
 
 pub fn Position.with_dot(self, move_number: Size) -> Position {
@@ -151,7 +163,7 @@ pub fn Position.with_dot(self, move_number: Size) -> Position {
   claim result.network.is_drain == @network.is_drain + [false]
   claim result.piles == @piles + [0] and result.firings == @firings + [0]
 
-  resume(@network.with_dot(), @piles + [0], @firings + [0], @total, move_number)
+  resume(Frozen.of(@network.with_dot()), @piles + [0], @firings + [0], @total, move_number)
 }
 
 // Each caller has to prove that no counter would be lost with the dot.
@@ -165,12 +177,27 @@ pub fn Position.without_dot(self, dot: Size, move_number: Size) -> Position {
   var piles = @piles, firings = @firings
   piles.remove(dot)
   firings.remove(dot)
-  resume(@network.without_dot(dot), piles, firings, @total, move_number)
+  resume(Frozen.of(@network.without_dot(dot)), piles, firings, @total, move_number)
+}
+
+// Returns the position after a drag. It shares this drawing, so it costs nothing for each link.
+pub fn Position.dragged(self, from: Size, to: Size, count: Int, move_number: Size) -> Position {
+  proved require from < @piles.size and to < @piles.size and from != to
+  proved require 0 <= count <= @piles[from]
+  claim identical(result.network, @network) and result.begins_afresh_at(move_number)
+  claim result.piles
+    == @piles.with_item_at(from, @piles[from] - count).with_item_at(to, @piles[to] + count)
+  claim result.firings == @firings
+
+  var piles = @piles
+  piles[from] -= count
+  piles[to] += count
+  resume(@network, piles, @firings, @total, move_number)
 }
 
 // Undo keeps every position, so this copies the lists, which leaves out their spare room.
 fn resume(
-  take network: Network,
+  take network: Frozen<Network>,
   piles: [Int],
   firings: [Int],
   total: Int,
@@ -180,7 +207,7 @@ fn resume(
   proved require (every pile in piles { pile >= 0 }) and every count in firings { count >= 0 }
 
   Position {
-    network: Frozen.of(network),
+    network,
     last_change: Frozen.of(Change { move_number, firings }),
     placed: proof_only(piles),
     recent: proof_only(piles.map(_ => 0)),
@@ -190,17 +217,17 @@ fn resume(
   }
 }
 
-// Returns whether this move changed the drawing, and left these piles as the start of a new game.
+// Returns whether this move was a change, and left these piles as the start of a new game.
 pub spec fn Position.begins_afresh_at(self, move_number: Int) -> Bool {
   @changed_at() == move_number and @placed == @piles and every count in @recent { count == 0 }
 }
 
-// Returns which move last changed the drawing, counting from 1, or 0 if none has.
+// Returns which move was the last change, counting from 1, or 0 if there's been none.
 pub fn Position.changed_at(self) -> Size {
   if @last_change is some(change) { change.move_number } else { 0 }
 }
 
-// Returns, for each dot, whether it has yet to fire since this drawing was made.
+// Returns, for each dot, whether it has yet to fire since the last change.
 pub fn Position.unfired(self) -> List<Bool> {
   claim result == @recent.map(count => count == 0)
 
@@ -208,7 +235,7 @@ pub fn Position.unfired(self) -> List<Bool> {
   List.filled_by(@firings.size, dot => @firings[dot] == change.firings[dot])
 }
 
-// A forecast asks this before each sweep, so it doesn't allocate unless the drawing has changed.
+// A forecast asks this before each sweep, so it doesn't allocate unless there's been a change.
 pub fn Position.unfired_count(self) -> Size {
   claim result == @recent.count(count => count == 0)
 

@@ -27,9 +27,9 @@ pub proof fn forecast_comes_true(forecast: Forecast, start: Position, later: Pos
   }
 }
 
-// A change leaves a game just where a new one would begin, with that drawing and those piles. This
-// says that their forecasts agree, apart from the counts so far. The claims on the other calls
-// already give their results in terms of the links, the drains and the piles alone.
+// A change or a drag leaves a game just where a new one would begin, with that drawing and those
+// piles. This says that their forecasts agree, apart from the counts so far. The claims on the
+// other calls already give their results in terms of the links, the drains and the piles alone.
 pub proof fn forecast_is_as_in_a_new_game(
   changed: Position,
   forecast: Forecast,
