@@ -2,7 +2,7 @@
 import ./chips { Game }
 import ./drawings { path, ring }
 import ./forecast { Forecast, Outcome, Overflow }
-import ./model { Sketch, SmallDot }
+import ./model { Sketch, SmallDot, SmallPile }
 import ./network { BadChange, Link }
 import ./position { Refusal }
 
@@ -147,12 +147,14 @@ test "a forecast's counts can overflow through the firings before a change" {
 }
 
 // Each of these picks among the dots or links that it can work on, so that few are refused.
+// A drag leaves the drawing alone, but has to begin play afresh just as the others do.
 type Edit =
   | add_dot
   | erase_dot(SmallDot)
   | draw_link(SmallDot, SmallDot)
   | erase_link(SmallDot)
   | set_drain(SmallDot, Bool)
+  | drag(SmallDot, SmallDot, SmallPile)
 
 fn make(edit game: Game, change: Edit) {
   size = game.piles().size
@@ -166,6 +168,9 @@ fn make(edit game: Game, change: Edit) {
       game.erase_link(link.b, link.a)
     }
     :set_drain(choice, is_drain) => if size > 0 { game.set_drain(choice % size, is_drain) }
+    :drag(from, to, count) => if size > 0 and not game.drains().has(from % size) {
+      game.drag(from % size, to % size, min(count, game.piles()[from % size]))
+    }
   }
 }
 

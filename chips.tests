@@ -130,6 +130,7 @@ test "an avalanche that comes full circle is a move, and a repeat" {
 
 type Step =
   | add(AnyDot, AnyCount)
+  | drag(AnyDot, AnyDot, AnyCount)
   | fire(Pick)
   | wave
   | avalanche(FewWaves)
@@ -157,6 +158,12 @@ test "a game agrees with counters on a table" (sketch: Sketch, steps: List<Step>
       } else {
         game.add(dot, count)
         table.piles[dot] += count
+      }
+      :drag(from, to, count) => if table.drag_refusal(from, to, count) is some(reason) {
+        expect game.drag(from, to, count) fails BadDrag(given) and given == reason
+      } else {
+        game.drag(from, to, count)
+        table.drag(from, to, count)
       }
       :fire(pick) => {
         dot = table.picked(pick)

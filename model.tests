@@ -4,14 +4,14 @@ import ./chips { Game }
 import ./comparison { Agreement, Attempt, Comparison }
 import ./forecast { Forecast, Outcome }
 import ./network { Link }
-import ./position { Refusal }
+import ./position { BadDrag, Refusal }
 
 pub data Table {
   links: List<Link>,
   drains: List<Int>,
   piles: List<Int>,
   firings: List<Int>,
-  // How often the drawing has been changed.
+  // How often the drawing has been changed, or a counter has been dragged to another dot.
   changes: Int = 0,
 }
 
@@ -44,6 +44,26 @@ pub fn Table.fire(edit self, dot: Int) {
   }
 
   @firings[dot] += 1
+}
+
+// Lists every reason that fits, and gives the first.
+pub fn Table.drag_refusal(self, from: Int, to: Int, count: Int) -> BadDrag? {
+  var reasons = [from, to].filter(dot => not @has_dot(dot)).map(dot => BadDrag.no_such_dot(dot))
+  if count < 0 { reasons.push(:negative_count(count)) }
+  if @drains.has(from) { reasons.push(:drain) }
+  if @piles.get(from) is some(pile) and pile < count { reasons.push(:short_by(count - pile)) }
+  reasons.first()
+}
+
+// Carries the counters across one at a time.
+pub fn Table.drag(edit self, from: Int, to: Int, count: Int) {
+  before = @piles
+  for _ in 0..count {
+    @piles[from] -= 1
+    @piles[to] += 1
+  }
+
+  if @piles != before { @changes += 1 }
 }
 
 pub fn Table.add_dot(edit self) {
