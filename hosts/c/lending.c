@@ -75,11 +75,30 @@ static void test_refused_changes(chips_Game *game) {
   EXPECT(lasts(&loan, game));
 }
 
+// Makes a drag that has to be refused for this reason, and returns the refusal.
+static chips_BadDrag refused_drag(chips_Game *game, int64_t from, int64_t to, int64_t count, uint8_t reason) {
+  Loan loan = borrow(game);
+  chips_NothingOrBadDrag dragged = chips_Game_drag(game, from, to, count);
+  EXPECT(dragged.kind == chips_NothingOrBadDrag_failed && dragged.failed.kind == reason);
+  EXPECT(lasts(&loan, game));
+  return dragged.failed;
+}
+
+static void test_refused_drags(chips_Game *game) {
+  EXPECT(refused_drag(game, DOT_COUNT, -1, 1, chips_BadDrag_no_such_dot).no_such_dot == DOT_COUNT);
+  EXPECT(refused_drag(game, 3, 5, -1, chips_BadDrag_no_such_dot).no_such_dot == 5);
+  EXPECT(refused_drag(game, 2, 0, -1, chips_BadDrag_negative_count).negative_count == -1);
+  refused_drag(game, 2, 0, 0, chips_BadDrag_drain);
+  EXPECT(refused_drag(game, 3, 0, 8, chips_BadDrag_short_by).short_by == 3);
+}
+
 static void test_calls_that_do_nothing(chips_Game *game) {
   Loan loan = borrow(game);
   EXPECT(chips_Game_set_drain(game, 2, true).kind == chips_NothingOrBadChange_ok && lasts(&loan, game));
   EXPECT(chips_Game_set_drain(game, 1, false).kind == chips_NothingOrBadChange_ok && lasts(&loan, game));
   EXPECT(chips_Game_add(game, 0, 0).kind == chips_NothingOrBadInput_ok && lasts(&loan, game));
+  EXPECT(chips_Game_drag(game, 3, 0, 0).kind == chips_NothingOrBadDrag_ok && lasts(&loan, game));
+  EXPECT(chips_Game_drag(game, 3, 3, 5).kind == chips_NothingOrBadDrag_ok && lasts(&loan, game));
 
   chips_Avalanche avalanche = chips_Game_run_avalanche(game, chips_Game_is_settled(game) ? 100 : 0);
   EXPECT(avalanche.waves.size == 0 && lasts(&loan, game));
@@ -119,6 +138,7 @@ static void test_questions(const chips_Game *game) {
 static void test_all(chips_Game *game) {
   test_refused_calls(game);
   test_refused_changes(game);
+  test_refused_drags(game);
   test_calls_that_do_nothing(game);
   test_questions(game);
 }
@@ -141,5 +161,8 @@ int main(void) {
   EXPECT(chips_Game_set_drain(game, 3, true).kind == chips_NothingOrBadChange_ok);
   EXPECT(chips_Game_set_drain(game, 3, false).kind == chips_NothingOrBadChange_ok);
   test_all(game);  // The drawing has been changed, and changed back.
+
+  EXPECT(chips_Game_drag(game, 0, 1, 1).kind == chips_NothingOrBadDrag_ok);
+  test_all(game);  // A counter has been dragged.
   chips_drop_Game(game);
 }

@@ -70,7 +70,7 @@ static void finish(chips_Game *game) {
 // These are all of the calls that allocate. Those from ADD on edit the game.
 typedef enum {
   NEW, READY_DOTS, DRAINS, FORECAST, COMPARE,
-  ADD, FIRE, FIRE_WAVE, RUN_AVALANCHE, ADD_DOT, ERASE_DOT, DRAW_LINK, ERASE_LINK, SET_DRAIN,
+  ADD, DRAG, FIRE, FIRE_WAVE, RUN_AVALANCHE, ADD_DOT, ERASE_DOT, DRAW_LINK, ERASE_LINK, SET_DRAIN,
   CALL_COUNT
 } Call;
 
@@ -96,6 +96,8 @@ static void make(Call call, chips_Game *game) {
     chips_drop_Comparison(&comparison);
   } else if (call == ADD) {
     EXPECT(chips_Game_add(game, 3, 1).kind == chips_NothingOrBadInput_ok);
+  } else if (call == DRAG) {
+    EXPECT(chips_Game_drag(game, 2, 5, 2).kind == chips_NothingOrBadDrag_ok);
   } else if (call == FIRE) {
     EXPECT(chips_Game_fire(game, 2).kind == chips_NothingOrRefusal_ok);
   } else if (call == ADD_DOT) {
@@ -172,11 +174,12 @@ static void test_heap_limit(void) {
   EXPECT(block_count == 0);
 }
 
-// Undo needs no memory, so a leader who is short of it can always take changes back.
+// Undo needs no memory, so a leader who is short of it can always take changes and drags back.
 static void test_undo_of_changes(void) {
   chips_Game game = begin();
   for (Call call = SET_DRAIN; call >= ERASE_DOT; call--) make(call, &game);
   chips_Game_add_dot(&game);
+  make(DRAG, &game);
 
   allocations_left = 0;
   while (chips_Game_move_count(&game) > 1) EXPECT(chips_Game_undo(&game));

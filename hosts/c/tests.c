@@ -54,6 +54,15 @@ static void test_changing_the_drawing(void) {
   chips_drop_Game(&game);
 }
 
+static void test_dragging(void) {
+  chips_Game game = triangle_game(INTS(1, 1, 0), INTS(2));
+  EXPECT(chips_Game_drag(&game, 1, 0, 1).kind == chips_NothingOrBadDrag_ok);
+  EXPECT(HOLDS(chips_Game_piles(&game), 2, 0, 0) && HOLDS(chips_Game_firings(&game), 0, 0, 0));
+  EXPECT(HAS_LINKS(&game, {0, 1}, {1, 2}, {2, 0}) && chips_Game_move_count(&game) == 1);
+  EXPECT(chips_Game_undo(&game) && HOLDS(chips_Game_piles(&game), 1, 1, 0));
+  chips_drop_Game(&game);
+}
+
 static void test_firing(void) {
   chips_Game game = triangle_game(INTS(1, 0, 0), INTS(2));
   chips_NothingOrRefusal fired = chips_Game_fire(&game, 0);
@@ -163,6 +172,7 @@ int main(void) {
   test_bad_input();
   test_reading_the_drawing();
   test_changing_the_drawing();
+  test_dragging();
   test_firing();
   test_undo();
   test_wave();
