@@ -38,6 +38,7 @@ Dots are numbered from 0, and a drain's pile is what it has swallowed. Each name
 |-|-|
 | `new(piles, links, drains)` | Begins a game. |
 | `add(dot, count)` | Puts counters on a dot. |
+| `drag(from, to, count)` | Drags counters from one dot to any other, or says why it can't. |
 | `fire(dot)` | Fires one dot, or says why it can't. |
 | `fire_wave()` | Fires all the dots that are ready, once each, and returns them. |
 | `run_avalanche(max_waves)` | Fires waves until the game settles or repeats, or the limit is reached. It returns each wave's dots and piles, the firing counts, and why it stopped. |
@@ -47,13 +48,18 @@ Dots are numbered from 0, and a drain's pile is what it has swallowed. Each name
 | `set_drain(dot, is_drain)` | Makes a dot a drain, or an ordinary dot again. Its pile stays. |
 | `undo()`, `move_count()` | Takes back one of the moves above, from `add` on, and says how many there are to take back. |
 | `piles()`, `firings()`, `links()`, `drains()`, `ready_dots()`, `is_settled()` | Say what to draw. |
-| `repeats()` | Says how many moves ago the piles were last the same, if ever. It doesn't look at the piles in the middle of an avalanche, or from before the last change to the drawing. |
+| `repeats()` | Says how many moves ago the piles were last the same, if ever. It doesn't look at the piles in the middle of an avalanche, or from before the last drag or change to the drawing. |
 | `forecast()` | Says whether the game settles, and with which piles and counts, or goes on forever. It doesn't have to wait for a repeat. |
 | `compare(first, second)` | Plays two orders from the current position, and returns each one's piles, counts and first mistake, and whether they agree. It makes no move. |
 
 `piles`, `firings` and `links` lend you their lists until the next move or undo, or until the game is freed or lost. They last through a call that's refused or does nothing. Free any other result that holds a list with its `chips_drop_` function. Use a game on one thread at a time.
 
 Bad dots and counts come back as failures. Counters, and each dot's firings, can number up to 2^63 - 1.
+
+### Dragging counters
+A drag is one move, and fires nothing. The two dots needn't be linked, and firing counts carry on through it. A drain swallows what's dragged onto it, and nothing can be dragged off one. A drag that's refused gives a `chips_BadDrag`, which is the first that fits of `no_such_dot`, `negative_count`, `drain` and `short_by`. If none fits, dragging no counters, or from a dot to itself, succeeds and isn't a move.
+
+Each drag keeps 24 bytes a dot for undo, and a few hundred bytes besides, however many links there are. A thousand drags on 400 dots took 2 ms and 10 MB.
 
 ### Changing the drawing
 Each change is one move, and fires nothing. Piles and firing counts carry on through it. A change that's refused gives a `chips_BadChange`, which is `no_such_dot`, `no_such_link` or `holds_counters`. [NOTES.md](NOTES.md) has the exact rules.
@@ -66,7 +72,7 @@ Each change keeps a whole copy of the drawing, until it's undone or the game is 
 | Each joined to every other, with 79,800 links | 1 ms and 3 MB | 3 GB |
 
 ### Long games
-Each move that isn't a change keeps 16 bytes a dot for undo, and each wave takes about as much while an avalanche runs. So take a long avalanche a few hundred waves at a time. Even a small drawing needs that limit: seven rings with 60 dots in all can go a million waves, and use over 1 GB, before they repeat.
+Each move that isn't a drag or a change keeps 16 bytes a dot for undo, and each wave takes about as much while an avalanche runs. So take a long avalanche a few hundred waves at a time. Even a small drawing needs that limit: seven rings with 60 dots in all can go a million waves, and use over 1 GB, before they repeat.
 
 An avalanche only looks for repeats among its own waves, so with a cycle that's longer than `max_waves`, every call ends as `unfinished`. Ask `repeats` between the calls, which finds the cycle in the end, or ask `forecast` first, which doesn't wait for it.
 
@@ -78,19 +84,20 @@ That aborts the process, unless the call is inside `chips_TRY(heap, call)`, whic
 | The heap | What's left |
 |-|-|
 | A `chips_Heap` that you use for all of that game's calls, including `new` and the drops | Whichever call it was, even a change to the drawing, the game is lost, with its drawing, its undo history, its lent lists and every result that you hadn't freed. Their memory has been freed, so don't read or drop them. Later calls with that heap give `chips_HEAP_LOST`, until you zero it for a new game. Games in other heaps carry on. |
-| `NULL` | After `add`, `fire`, `fire_wave`, `run_avalanche` or a change to the drawing, the game is lost, so don't use or drop it. After `new`, `drains`, `ready_dots`, `forecast` or `compare`, it's as it was. Either way, some memory leaks. |
+| `NULL` | After `add`, `drag`, `fire`, `fire_wave`, `run_avalanche` or a change to the drawing, the game is lost, so don't use or drop it. After `new`, `drains`, `ready_dots`, `forecast` or `compare`, it's as it was. Either way, some memory leaks. |
 
 ## What's proved
-These hold for every network and every sequence of calls. What they say of a game's future supposes that its drawing stays as it is, and that no counters are added.
+These hold for every network and every sequence of calls. What they say of a game's future supposes that its drawing stays as it is, and that no counters are added or dragged.
 - **Firing.** A dot can fire exactly when it isn't a drain, has a link, and holds a counter for each of its links. It then sends one along each. A wave fires just the dots that were ready.
 - **Conservation.** No pile is negative, and the piles, with what the drains have swallowed, add up to what was put down.
 - **Order doesn't matter.** If one order settles a game, no legal order fires any dot more often, and each one that settles it has the same piles and firing counts.
-- **Endless means endless.** If the library reports a repeat or forecasts `forever`, no order settles the game. If it forecasts an outcome, every order ends there. `repeats` finds the latest match among all the positions that undo could go back to without taking back a change.
-- **A forecast gives an answer** on any drawing of up to two billion dots and two billion links. An endless game is forecast as `forever`, however many counters it has. The one failure, `too_many_firings`, means that the game settles, but only after some dot has fired more than 2^63 - 1 times. That takes a game whose counters, with those that were swallowed, times its dots, plus some dot's count at the last change, come to more than 2^63 - 1.
+- **Endless means endless.** If the library reports a repeat or forecasts `forever`, no order settles the game. If it forecasts an outcome, every order ends there. `repeats` finds the latest match among all the positions that undo could go back to without taking back a drag or a change.
+- **A forecast gives an answer** on any drawing of up to two billion dots and two billion links. An endless game is forecast as `forever`, however many counters it has. The one failure, `too_many_firings`, means that the game settles, but only after some dot has fired more than 2^63 - 1 times. That takes a game whose counters, with those that were swallowed, times its dots, plus some dot's count at the last drag or change, come to more than 2^63 - 1.
+- **Drags.** One pile goes down by the number dragged, and the other goes up by it. Every other pile, the total, the firing counts and the drawing stay as they are. A drag that isn't refused is one move, unless it's of no counters or from a dot to itself, and then it changes nothing.
 - **Changes.** Each does just what was asked to the links, their order, the drains and the numbering. Every remaining dot keeps its pile and its firing count, a new dot has neither, and only an empty dot is erased. `drains` lists just the drains, in increasing order.
-- **A changed game plays as a new one would.** All of these rules go by the drawing as it is now. Just after a change, a forecast and a new game's agree, with the earlier firings added to its counts, unless one of them fails as `too_many_firings`.
+- **A changed game plays as a new one would.** All of these rules go by the drawing as it is now. Just after a drag or a change, a forecast and a new game's agree, with the earlier firings added to its counts, unless one of them fails as `too_many_firings`.
 - **Undo** restores the whole game, with its drawing, as it was before the last move, and a move that's refused changes nothing. `move_count` goes up by one with each move, and down by one with each undo.
-- **Reasons are true.** `fire` and a comparison give the one reason that fits a dot, and `short_by` is exactly what it lacks. `new`, `add` and the changes accept all valid input, and otherwise name something that's really wrong. A change names a number that isn't a dot before any other reason.
+- **Reasons are true.** `fire` and a comparison give the one reason that fits a dot, and `short_by` is exactly what it lacks. `new`, `add` and the changes accept all valid input, and otherwise name something that's really wrong. A change names a number that isn't a dot before any other reason. A drag is refused only if one of its four reasons fits, and then for the first, with the right number.
 - **Reports are true.** An avalanche's waves follow from each other by the rules, it stops at its first repeat, and its counts and its ending match them. A comparison plays each order exactly as far as it's legal, and its piles, counts and agreement match that.
 - **Every call ends,** with no index out of range and no sum overflowing. The one panic that's left is for a move that would take a dot's firing count past 2^63 - 1, which is checked on each firing.
 
@@ -99,12 +106,13 @@ The proofs are about the Stet source, and stop at the C interface. They suppose 
 ## What's only tested
 - How fast `forecast` is. The tests give it piles of up to 2^63 - 1 on small drawings, and 20,000 counters on a large one.
 - The time and memory that changes take. hosts/c/redrawing.c makes a thousand on the grid above, and the other drawing was measured by hand.
+- That the memory a drag keeps doesn't grow with the links. hosts/c/dragging.c compares 400 dots with no links and with 79,800. Its time was measured by hand.
 - That an avalanche taken in pieces comes to an end, if you ask `repeats` between them.
 - The C interface, which the programs in hosts/c and the sample above call under the address and undefined-behavior sanitizers. Those watch the C code and the blocks that the library allocates, but not the library's own reads and writes.
 - That the lent piles, firings and links last through refused calls, calls that do nothing and questions (hosts/c/lending.c).
-- What's left after memory runs out. hosts/c/memory.c fails each allocation of each call in turn on one small game, with a heap and without, and undoes each kind of change with no memory left.
+- What's left after memory runs out. hosts/c/memory.c fails each allocation of each call in turn on one small game, with a heap and without, and undoes a drag and each kind of change with no memory left.
 
-Generated games also check the library against a plain model, in model.tests. They mix adds, firings, waves, avalanches, changes, undos, forecasts and comparisons, with mistakes among them, and check `repeats` and the drawing after each. Others, in changes.tests, play a changed game beside a new one.
+Generated games also check the library against a plain model, in model.tests. They mix adds, drags, firings, waves, avalanches, changes, undos, forecasts and comparisons, with mistakes among them, and check `repeats` and the drawing after each. Others, in changes.tests, play a game beside a new one after each change or drag.
 
 ## Where things are
 chips.stet has the exports and undo. network.stet holds the drawing and makes its changes, and position.stet moves the counters and carries them through a change. avalanche.stet, forecast.stet and comparison.stet build on those. rules.stet states the rules for the proofs, lemmas.stet, tardos.stet and trapping.stet have the mathematics, and proved.stet has the laws about several calls. [NOTES.md](NOTES.md) has the choices made where the spec is silent.
