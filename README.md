@@ -87,19 +87,20 @@ That aborts the process, unless the call is inside `chips_TRY(heap, call)`, whic
 | `NULL` | After `add`, `drag`, `fire`, `fire_wave`, `run_avalanche` or a change to the drawing, the game is lost, so don't use or drop it. After `new`, `drains`, `ready_dots`, `forecast` or `compare`, it's as it was. Either way, some memory leaks. |
 
 ## What's proved
-These hold for every network and every sequence of calls. What they say of a game's future supposes that its drawing stays as it is, and that no counters are added or dragged.
+These hold for every network and every sequence of calls. Where one says how a game will end, it means if you only fire dots from here on, without adding or dragging counters or changing the drawing.
 - **Firing.** A dot can fire exactly when it isn't a drain, has a link, and holds a counter for each of its links. It then sends one along each. A wave fires just the dots that were ready.
 - **Conservation.** No pile is negative, and the piles, with what the drains have swallowed, add up to what was put down.
 - **Order doesn't matter.** If one order settles a game, no legal order fires any dot more often, and each one that settles it has the same piles and firing counts.
-- **Endless means endless.** If the library reports a repeat or forecasts `forever`, no order settles the game. If it forecasts an outcome, every order ends there. `repeats` finds the latest match among all the positions that undo could go back to without taking back a drag or a change.
-- **A forecast gives an answer** on any drawing of up to two billion dots and two billion links. An endless game is forecast as `forever`, however many counters it has. The one failure, `too_many_firings`, means that the game settles, but only after some dot has fired more than 2^63 - 1 times. That takes a game whose counters, with those that were swallowed, times its dots, plus some dot's count at the last drag or change, come to more than 2^63 - 1.
+- **Endless means endless.** If the library reports a repeat or forecasts `forever`, no order settles the game. If it forecasts an outcome, every order ends there.
+- **Repeats.** `repeats` finds the latest move that began with the piles as they are now, looking back as far as the last drag or change. If it finds none, the game may still be endless.
+- **A forecast gives an answer** on any drawing of up to two billion dots and two billion links. An endless game is forecast as `forever`, however many counters it has. The one failure, `too_many_firings`, means that the game settles, but only after some dot has fired more than 2^63 - 1 times. To rule that out, multiply the number of dots by the number of counters, swallowed ones included, and add the highest firing count at the last drag or change. If that's at most 2^63 - 1, the forecast can't fail.
 - **Drags.** One pile goes down by the number dragged, and the other goes up by it. Every other pile, the total, the firing counts and the drawing stay as they are. A drag that isn't refused is one move, unless it's of no counters or from a dot to itself, and then it changes nothing.
 - **Changes.** Each does just what was asked to the links, their order, the drains and the numbering. Every remaining dot keeps its pile and its firing count, a new dot has neither, and only an empty dot is erased. `drains` lists just the drains, in increasing order.
-- **A changed game plays as a new one would.** All of these rules go by the drawing as it is now. Just after a drag or a change, a forecast and a new game's agree, with the earlier firings added to its counts, unless one of them fails as `too_many_firings`.
+- **A changed game plays as a new one would.** All of these rules go by the drawing as it is now. Just after a drag or a change, the forecast is that of a new game with the same drawing and piles, but with the earlier firings added to its counts. The one exception is where either fails as `too_many_firings`.
 - **Undo** restores the whole game, with its drawing, as it was before the last move, and a move that's refused changes nothing. `move_count` goes up by one with each move, and down by one with each undo.
 - **Reasons are true.** `fire` and a comparison give the one reason that fits a dot, and `short_by` is exactly what it lacks. `new`, `add` and the changes accept all valid input, and otherwise name something that's really wrong. A change names a number that isn't a dot before any other reason. A drag is refused only if one of its four reasons fits, and then for the first, with the right number.
-- **Reports are true.** An avalanche's waves follow from each other by the rules, it stops at its first repeat, and its counts and its ending match them. A comparison plays each order exactly as far as it's legal, and its piles, counts and agreement match that.
-- **Every call ends,** with no index out of range and no sum overflowing. The one panic that's left is for a move that would take a dot's firing count past 2^63 - 1, which is checked on each firing.
+- **Reports are true.** An avalanche's waves follow from each other by the rules, and its counts and its ending match them. It stops as soon as it comes back to piles that it has had in that same call. A comparison plays each order exactly as far as it's legal, and its piles, counts and agreement match that.
+- **Every call ends,** with no index out of range and no sum overflowing. Each firing checks that the dot's count stays within 2^63 - 1. A move that took it further would panic, which ends your program unless the call is inside `chips_TRY`. There's no other panic.
 
 The proofs are about the Stet source, and stop at the C interface. They suppose that there's enough memory, and don't say how long a call takes.
 
