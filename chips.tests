@@ -1,4 +1,4 @@
-import ./drawings { path }
+import ./drawings { path, ring }
 import ./model { AnyDot, Pick, Sketch, Table }
 
 test "a child puts counters on a dot until it can fire" {
@@ -126,6 +126,30 @@ test "an avalanche that comes full circle is a move, and a repeat" {
   expect game.run_avalanche(1).ending == :unfinished and game.repeats() == 2
   expect game.undo() and game.undo() and game.firings() == [1, 1]
   expect game.undo() and game.firings() == [0, 0] and game.repeats() is none
+}
+
+test "a repeat is the latest since the last drag, also after undo" {
+  var game = Game([2, 1, 0], ring(3), [])
+  for wave in 1..=6 {
+    _ = game.fire_wave()
+    expect game.repeats() == if wave < 3 { none } else { 3 }
+  }
+
+  for _ in 0..4 { expect game.undo() }
+  expect game.repeats() is none
+  _ = game.fire_wave()
+  expect game.repeats() == 3
+
+  game.drag(0, 1, 1)
+  game.drag(1, 0, 1)
+  expect game.repeats() is none
+  for wave in 1..=3 {
+    _ = game.fire_wave()
+    expect game.repeats() == if wave < 3 { none } else { 3 }
+  }
+
+  for _ in 0..4 { expect game.undo() and game.repeats() is none }
+  expect game.undo() and game.repeats() == 3
 }
 
 type Step =

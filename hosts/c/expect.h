@@ -21,7 +21,7 @@
 // Compares a slice or a list with the numbers that follow it.
 #define HOLDS(list, ...) are_equal(SLICE(list), INTS(__VA_ARGS__))
 
-static bool are_equal(chips_IntSlice a, chips_IntSlice b) {
+static inline bool are_equal(chips_IntSlice a, chips_IntSlice b) {
   return a.size == b.size && memcmp(a.data, b.data, a.size * sizeof(int64_t)) == 0;
 }
 

@@ -1,0 +1,90 @@
+// What the tests of big games share: drawings, and a limit on time.
+#pragma once
+#include <signal.h>
+#include <sys/time.h>
+#include <time.h>
+#include <unistd.h>
+#include "chips.h"
+#include "expect.h"
+
+// ---- Drawings. Each shape is added beside what's there, and its first dot is returned. ----
+
+enum { MOST_DOTS = 300000, MOST_LINKS = 1000000 };
+
+static struct {
+  int64_t piles[MOST_DOTS], drains[MOST_DOTS];
+  chips_Link links[MOST_LINKS];
+  size_t dot_count, drain_count, link_count;
+} drawing;
+
+static inline void clear_drawing(void) { drawing.dot_count = drawing.drain_count = drawing.link_count = 0; }
+
+static inline int add_dots(int count, int64_t pile) {
+  int first = (int)drawing.dot_count;
+  EXPECT(first + count <= MOST_DOTS);
+  for (int at = 0; at < count; at++) drawing.piles[drawing.dot_count++] = pile;
+  return first;
+}
+
+static inline void add_link(int a, int b) {
+  EXPECT(drawing.link_count < MOST_LINKS);
+  drawing.links[drawing.link_count++] = (chips_Link){.a = a, .b = b};
+}
+
+static inline void add_drain(int dot) {
+  drawing.drains[drawing.drain_count++] = dot;
+  drawing.piles[dot] = 0;
+}
+
+static inline int add_row(int count, int64_t pile) {
+  int first = add_dots(count, pile);
+  for (int at = 1; at < count; at++) add_link(first + at - 1, first + at);
+  return first;
+}
+
+static inline int add_ring(int count, int64_t pile) {
+  int first = add_row(count, pile);
+  add_link(first + count - 1, first);
+  return first;
+}
+
+// The grid is numbered row by row, and has a drain at each dot on its edge.
+static inline int add_grid(int side) {
+  int first = add_dots(side * side, 0);
+  for (int at = 0; at < side * side; at++) {
+    int x = at % side, y = at / side, dot = first + at;
+    if (x > 0) add_link(dot, dot - 1);
+    if (y > 0) add_link(dot, dot - side);
+    if (x == 0 || y == 0 || x == side - 1 || y == side - 1) add_drain(dot);
+  }
+
+  return first;
+}
+
+static inline chips_Game begin_game(void) {
+  chips_GameOrBadInput made = chips_Game_new(
+    (chips_IntSlice){drawing.piles, drawing.dot_count}, (chips_LinkSlice){drawing.links, drawing.link_count},
+    (chips_IntSlice){drawing.drains, drawing.drain_count});
+  EXPECT(made.kind == chips_GameOrBadInput_ok);
+  return made.ok;
+}
+
+// ---- Time. It's the processor's, so that a busy machine doesn't fail a test. ----
+
+static inline double seconds_used(void) { return (double)clock() / CLOCKS_PER_SEC; }
+
+static char too_slow[200];
+
+static inline void give_up(int signal_number) {
+  (void)signal_number;
+  _exit(write(STDERR_FILENO, too_slow, strlen(too_slow)) < 0 ? 2 : 1);
+}
+
+// Ends the test unless `stop_timer` is called within this time. A call that's running is cut short.
+static inline void start_timer(int seconds, const char *what, int which) {
+  snprintf(too_slow, sizeof too_slow, "%s %d took over %d s\n", what, which, seconds);
+  signal(SIGPROF, give_up);
+  EXPECT(setitimer(ITIMER_PROF, &(struct itimerval){.it_value = {.tv_sec = seconds}}, NULL) == 0);
+}
+
+static inline void stop_timer(void) { EXPECT(setitimer(ITIMER_PROF, &(struct itimerval){0}, NULL) == 0); }
