@@ -1,4 +1,4 @@
-// What the tests of big games share: drawings, and a limit on time.
+// What the tests of big games share: drawings, numbers drawn at random, and a limit on time.
 #pragma once
 #include <signal.h>
 #include <sys/time.h>
@@ -6,6 +6,14 @@
 #include <unistd.h>
 #include "chips.h"
 #include "expect.h"
+
+// ---- Numbers that look random, but are the same in each run ----
+
+static inline int between(int low, int high) {
+  static uint64_t state;
+  state = state * 6364136223846793005u + 1442695040888963407u;
+  return low + (int)((state >> 33) % (uint64_t)(high - low + 1));
+}
 
 // ---- Drawings. Each shape is added beside what's there, and its first dot is returned. ----
 

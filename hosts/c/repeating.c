@@ -46,7 +46,43 @@ static void test_rings(void) {
   chips_drop_Game(&game);
 }
 
+// Mostly fires a wave. Drags and changes are rare, since each hides the moves before it.
+static void take_a_step(chips_Game *game) {
+  int dot = between(0, (int)drawing.dot_count - 1), choice = between(0, 99999);
+  if (choice < 90000) fire_wave(game);
+  else if (choice < 93000) chips_Game_fire(game, dot);
+  else if (choice < 94000) chips_Game_add(game, dot, 1);
+  else if (choice < 99998) chips_Game_undo(game);
+  else if (choice < 99999) chips_Game_drag(game, dot, 0, 1);
+  else chips_Game_draw_link(game, dot, dot);
+}
+
+// A question may take about as long as a move, however many moves there have been, and wherever
+// the counters are moving. Each of these games takes a few tenths of a second.
+static void test_drawn_game(int number) {
+  clear_drawing();
+  add_dots(between(0, 200), between(0, 3));
+  for (int shapes = between(1, 6); shapes > 0; shapes--) {
+    int size = between(3, 40);
+    int first = between(0, 1) ? add_ring(size, 1) : add_row(size, 1);
+    drawing.piles[first + between(0, size - 1)] += between(0, 1) ? 1 : 1000000;
+    if (between(0, 2) == 0) add_drain(first + between(0, size - 1));
+  }
+
+  add_dots(between(0, 200), between(0, 3));
+  chips_Game game = begin_game();
+  start_timer(3, "Watching drawn game", number);
+  for (int step = 0; step < 100000; step++) {
+    take_a_step(&game);
+    chips_Game_repeats(&game);
+  }
+
+  stop_timer();
+  chips_drop_Game(&game);
+}
+
 int main(void) {
+  for (int number = 1; number <= 10; number++) test_drawn_game(number);
   test_rings();
   test_pile_on_the_grid(8130, 16202);
   test_pile_on_the_grid(2070, 16202);
