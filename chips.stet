@@ -9,6 +9,7 @@ must terminate
 import ./avalanche { Avalanche }
 import ./comparison { Comparison }
 import ./forecast { Forecast, Overflow, has_countable_links, is_beyond_counting, is_countable }
+import ./history { History }
 import ./network { BadChange, BadInput, Link, Network, is_stray }
 import ./position { BadDrag, Position, Refusal }
 import ./rules { item, lacks_dot, lacks_latest_link, link_count, links_between, may_fire }
@@ -17,13 +18,15 @@ import ./rules { item, lacks_dot, lacks_latest_link, link_count, links_between, 
 pub type Game {
   now: Position,
   // The position before each move, oldest first.
-  past: List<Position> = [],
+  past: History = History.new(),
 }
-  claim @now.changed_at() <= @past.size
-    and every at, earlier in @past { earlier.changed_at() <= at }
-  claim every i in @now.changed_at()..@past.size { is_later(@now, @past[i]) }
-  claim every j in 0..@past.size {
-    every i in @past[j].changed_at()..j { is_later(@past[j], @past[i]) }
+  claim @now.changed_at() <= @past.positions.size
+    and every at, earlier in @past.positions { earlier.changed_at() <= at }
+  claim every i in @now.changed_at()..@past.positions.size { is_later(@now, @past.positions[i]) }
+  claim every j in 0..@past.positions.size {
+    every i in @past.positions[j].changed_at()..j {
+      is_later(@past.positions[j], @past.positions[i])
+    }
   }
 
 // Between drags and changes to the drawing, each move adds counters or else fires something, so a
@@ -83,7 +86,7 @@ export fn Game.drains(self) -> List<Int> {
 
 // Returns how many moves can be undone. A move is a call that added or dragged counters, fired
 // something or changed the drawing.
-export fn Game.move_count(self) -> Int { @past.size }
+export fn Game.move_count(self) -> Int { @past.positions.size }
 
 // Returns the dots that can fire, in increasing order.
 export fn Game.ready_dots(self) -> List<Int> {
@@ -106,20 +109,21 @@ export fn Game.is_settled(self) -> Bool {
 // change to the drawing. No order of firings settles a game that has repeated a position.
 export fn Game.repeats(self) -> Int? {
   claim (result is none)
-    == every at in @now.changed_at()..@past.size { @past[at].piles != @piles() }
+    == every at in @now.changed_at()..@past.positions.size { @past.positions[at].piles != @piles() }
   claim if result is some(moves) {
-    1 <= moves <= @past.size - @now.changed_at()
-      and @past[@past.size - moves].piles == @piles()
-      and every at in @past.size - moves + 1..@past.size { @past[at].piles != @piles() }
+    1 <= moves <= @past.positions.size - @now.changed_at()
+      and @past.positions[@past.positions.size - moves].piles == @piles()
+      and every at in @past.positions.size - moves + 1..@past.positions.size {
+        @past.positions[at].piles != @piles()
+      }
   }
 
   claim if result is not none { @now.is_endless() }
   claim never panics
 
-  since_change = @past[@now.changed_at()..]
-  at = try since_change.find_last_where(earlier => earlier.piles == @now.piles)
-  proof position.repeat_is_endless(since_change[at], @now)
-  since_change.size - at
+  at = try @past.find(@now.piles, first: @now.changed_at())
+  proof position.repeat_is_endless(@past.positions[at], @now)
+  @past.positions.size - at
 }
 
 // Says whether the game will settle if no counters are added or dragged and the drawing stays as it
@@ -216,7 +220,9 @@ export fn Game.drag(edit self, from: Int, to: Int, count: Int) fails BadDrag {
   if count < 0 { fail :negative_count(count) }
   if @now.network.is_drain[from] { fail :drain }
   if @now.piles[from] < count { fail :short_by(count - @now.piles[from]) }
-  if count > 0 and from != to { @move_to(@now.dragged(from, to, count, @past.size + 1)) }
+  if count > 0 and from != to {
+    @move_to(@now.dragged(from, to, count, @past.positions.size + 1))
+  }
 }
 
 // Fires one dot, which sends a counter along each of its links.
@@ -285,7 +291,7 @@ export fn Game.add_dot(edit self) -> Int {
   claim @piles() == old @piles() + [0] and @firings() == old @firings() + [0]
   claim never panics
 
-  @move_to(@now.with_dot(@past.size + 1))
+  @move_to(@now.with_dot(@past.positions.size + 1))
   @now.piles.size - 1
 }
 
@@ -309,7 +315,7 @@ export fn Game.erase_dot(edit self, dot: Int) fails BadChange {
 
   @check_dot(dot)
   if @now.piles[dot] > 0 { fail :holds_counters(@now.piles[dot]) }
-  @move_to(@now.without_dot(dot, @past.size + 1))
+  @move_to(@now.without_dot(dot, @past.positions.size + 1))
 }
 
 // Draws a link after all the others. It can be a loop, or join two dots that already have a link.
@@ -380,6 +386,7 @@ export fn Game.undo(edit self) -> Bool {
   claim result == (old @move_count() > 0)
   claim if result { (old self).is_one_move_after(self) } else { identical(self, old self) }
   claim never panics
+  claim never allocates
 
   @now = @past.pop() else return false
   true
@@ -392,11 +399,11 @@ fn Game.check_dot(self, dot: Int) fails BadChange {
 fn Game.redraw(edit self, take network: Network) {
   proved require network.size() == @now.piles.size
 
-  @move_to(@now.redrawn(network, @past.size + 1))
+  @move_to(@now.redrawn(network, @past.positions.size + 1))
 }
 
 fn Game.move_to(edit self, take next: Position) {
-  proved require next.changed_at() == @past.size + 1
+  proved require next.changed_at() == @past.positions.size + 1
     or (next.changed_at() == @now.changed_at() and is_later(next, @now))
 
   @past.push(replace(edit @now, next))
@@ -404,8 +411,15 @@ fn Game.move_to(edit self, take next: Position) {
 
 pub spec fn Game.has_dot(self, dot: Int) -> Bool { 0 <= dot < @piles().size }
 
+// This compares all but the history's hash table, which undo doesn't shrink and no answer depends
+// on.
+pub spec fn Game.is_same_as(self, other: Game) -> Bool {
+  identical(@now, other.now) and identical(@past.positions, other.past.positions)
+}
+
 pub spec fn Game.is_one_move_after(self, before: Game) -> Bool {
-  identical(@past, before.past + [before.now]) and @move_count() == before.move_count() + 1
+  identical(@past.positions, before.past.positions + [before.now])
+    and @move_count() == before.move_count() + 1
 }
 
 pub spec fn Game.is_one_change_after(self, before: Game) -> Bool {

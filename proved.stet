@@ -62,7 +62,7 @@ pub proof fn forecast_is_as_in_a_new_game(
 // Each move claims that it leaves the game one move after where it was. Undo then restores all of
 // that earlier game, including what can be undone next.
 pub fn undo_a_move(edit game: Game, before: Game) {
-  claim if (old game).is_one_move_after(before) { identical(game, before) }
+  claim if (old game).is_one_move_after(before) { game.is_same_as(before) }
 
   _ = game.undo()
 }
