@@ -23,6 +23,26 @@ test "a game is drawn from nothing, played, and undone to nothing" {
   expect game.piles() == [] and game.links() == [] and game.drains() == [] and not game.undo()
 }
 
+test "changes and firings are undone in turn, and the links come back in their order" {
+  var game = Game([3, 0], path(2), [])
+  game.fire(0)
+  expect game.add_dot() == 2
+  game.draw_link(2, 0)
+  game.set_drain(2, true)
+  game.fire(0)
+  expect game.piles() == [0, 2, 1] and game.firings() == [2, 0, 0]
+
+  game.erase_link(0, 1)
+  game.draw_link(1, 2)
+  expect game.links() == [Link { a: 2, b: 0 }, Link { a: 1, b: 2 }]
+  for _ in 0..2 { expect game.undo() }
+  expect game.links() == [Link { a: 0, b: 1 }, Link { a: 2, b: 0 }]
+
+  for _ in 0..4 { expect game.undo() }
+  expect game.links() == path(2) and game.drains() == []
+  expect game.piles() == [2, 1] and game.firings() == [1, 0]
+}
+
 test "a drain stops an endless game, and undo sets it going again" {
   var game = Game([2, 1, 0], ring(3), [])
   for dot in 0..3 { game.fire(dot) }
