@@ -60,8 +60,56 @@ static void test_the_grid(void) {
   draw_the_grid();
 }
 
+// README.md gives these as the most that a move keeps, and as the room that a drawing takes to grow.
+enum { BYTES_A_MOVE = 300, BYTES_A_DOT_IN_PLAY = 16, ROOM_A_DOT = 100, ROOM_A_LINK = 50 };
+
+// Makes a move or an undo at random, and returns how much it may keep.
+static size_t take_a_step(chips_Game *game) {
+  int last = (int)chips_Game_piles(game).size - 1, choice = between(0, 99);
+  if (choice < 30) {
+    chips_Game_add_dot(game);
+  } else if (choice < 60) {
+    EXPECT(is_ok(chips_Game_draw_link(game, between(0, 1) ? 0 : between(0, last), between(0, last))));
+  } else if (choice < 85) {
+    EXPECT(is_ok(chips_Game_set_drain(game, between(0, last), between(0, 1))));
+  } else if (choice < 90) {
+    has_memory = false;
+    chips_Game_undo(game);
+    has_memory = true;
+    return 0;
+  } else {
+    EXPECT(chips_Game_add(game, between(0, last), 1).kind == chips_NothingOrBadInput_ok);
+    return BYTES_A_MOVE + BYTES_A_DOT_IN_PLAY * (size_t)(last + 1);
+  }
+
+  return BYTES_A_MOVE;
+}
+
+// A change keeps only a little, whatever the drawing is and whatever moves come before and after it.
+static void test_drawn_game(void) {
+  static chips_Game game;
+  static size_t allowed;
+  clear_drawing();
+  int dot_count = between(2000, 10000);
+  add_dots(dot_count, 1);
+  for (int left = between(0, 10) * dot_count; left > 0; left--) {
+    add_link(between(0, dot_count - 1), between(0, dot_count - 1));
+  }
+
+  chips_Heap heap = {0};
+  EXPECT(chips_TRY(&heap, game = begin_game()) == chips_RETURNED);
+  allowed = heap.size + ROOM_A_DOT * drawing.dot_count + ROOM_A_LINK * drawing.link_count;
+  for (volatile int step = 0; step < 3000; step++) {
+    EXPECT(chips_TRY(&heap, allowed += take_a_step(&game)) == chips_RETURNED);
+    EXPECT(heap.size <= allowed);
+  }
+
+  EXPECT(chips_TRY(&heap, chips_drop_Game(&game)) == chips_RETURNED && heap.size == 0);
+}
+
 int main(void) {
   static const chips_Allocator allocator = {allocate, allocate_zeros, resize, free};
   chips_use_allocator(&allocator);
+  for (int count = 0; count < 20; count++) test_drawn_game();
   test_the_grid();
 }

@@ -117,7 +117,7 @@ static void make(Call call, chips_Game *game) {
   }
 }
 
-// ---- The tests. Two of them return whether the call had enough memory. ----
+// ---- The tests. Three of them return whether the call had enough memory. ----
 
 // With a heap, the game is lost and its memory is freed. A game in another heap carries on.
 static bool test_with_heap(Call call, long allocations) {
@@ -188,6 +188,25 @@ static void test_undo_of_changes(void) {
   EXPECT(block_count == 0);
 }
 
+// A question that ran out of memory leaks what it held. That mustn't leave undo in need of memory.
+static bool test_undo_after_question(Call call, long allocations) {
+  static chips_Game game;
+  game = begin();
+  make(ADD_DOT, &game);
+  EXPECT(chips_Game_draw_link(&game, DOT_COUNT - 1, DOT_COUNT).kind == chips_NothingOrBadChange_ok);
+  EXPECT(chips_Game_set_drain(&game, 0, false).kind == chips_NothingOrBadChange_ok);
+  EXPECT(chips_Game_set_drain(&game, 0, true).kind == chips_NothingOrBadChange_ok);
+
+  allocations_left = allocations;
+  chips_TryStatus status = chips_TRY(NULL, make(call, &game));
+  allocations_left = 0;
+  while (chips_Game_move_count(&game) > 1) EXPECT(chips_Game_undo(&game));
+  allocations_left = NO_LIMIT;
+  finish(&game);
+  while (block_count > 0) release(blocks[0]);
+  return status == chips_RETURNED;
+}
+
 static void test_without_try(void) {
   pid_t child = fork();
   if (child == 0) {
@@ -212,6 +231,10 @@ int main(void) {
     while (!test_with_heap(call, with_heap)) with_heap++;
     while (!test_without_heap(call, without_heap)) without_heap++;
     EXPECT(with_heap > 0 && without_heap > 0);
+  }
+
+  for (Call call = READY_DOTS; call < ADD; call++) {
+    for (long allocations = 0; !test_undo_after_question(call, allocations); allocations++) {}
   }
 
   test_heap_limit();
