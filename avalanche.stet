@@ -1,5 +1,6 @@
 // Fires wave after wave, and records each one so that the caller can show it.
 import ./lemmas
+import ./network { Network }
 import ./position { Position, repeat_is_endless }
 import ./rules { is_next_wave, item }
 
@@ -27,14 +28,15 @@ pub data Avalanche {
 }
 
 // Fires waves until the position settles or repeats, or `max_waves` have been fired.
-pub fn run(edit now: Position, max_waves: u64) -> Avalanche {
+pub fn run(network: Network, edit now: Position, max_waves: u64) -> Avalanche {
+  proved require now.is_on(network)
   claim result.describes(old now, now, max_waves)
   claim if result.waves.is_empty() { identical(now, old now) } else { now.has_fired_since(old now) }
 
   start = now
   var waves = List<Wave>(), seen = Map<List<Int>, Size>()
   spec var trail = List<Position>()
-  while not now.is_settled() and not seen.has(now.piles) and waves.size < max_waves {
+  while not now.is_settled(network) and not seen.has(now.piles) and waves.size < max_waves {
     invariant waves.size <= max_waves and are_waves_between(waves, start, now)
     invariant if waves.is_empty() { identical(now, start) } else { now.has_fired_since(start) }
     invariant trail.size == waves.size
@@ -48,11 +50,11 @@ pub fn run(edit now: Position, max_waves: u64) -> Avalanche {
 
     spec trail = trail + [now]
     seen[now.piles] = waves.size
-    fired = now.fire_wave()
+    fired = now.fire_wave(network)
     waves.push(Wave { fired, piles: now.piles })
   }
 
-  ending: Ending = if now.is_settled() {
+  ending: Ending = if now.is_settled(network) {
     :settled
   } else if seen.get(now.piles) is some(at) {
     proof repeat_is_endless(trail[at], now)
@@ -72,12 +74,12 @@ pub spec fn Avalanche.describes(self, start: Position, end: Position, max_waves:
     and @firings.size == end.piles.size
     and (every dot, count in @firings { count == @waves.count(wave => wave.fired.has(dot)) })
     and match @ending {
-      :settled => end.is_settled()
+      :settled => end.is_at_rest()
       :repeats(period) => 1 <= period <= @waves.size
         and piles_before(start, @waves, @waves.size - period) == end.piles
         and end.is_endless()
       :unfinished => @waves.size == max_waves
-        and not end.is_settled()
+        and not end.is_at_rest()
         and every at in 0..@waves.size { piles_before(start, @waves, at) != end.piles }
     }
 }

@@ -7,6 +7,7 @@ must only panic explicitly
 must terminate
 
 import ./avalanche { Avalanche }
+import ./changes { Change, Kind }
 import ./comparison { Comparison }
 import ./forecast { Forecast, Overflow, has_countable_links, is_beyond_counting, is_countable }
 import ./history { History }
@@ -16,18 +17,35 @@ import ./rules { item, lacks_dot, lacks_latest_link, link_count, links_between, 
 
 // A game in progress. Dots are numbered from 0, and a list of numbers has one for each dot.
 pub type Game {
+  network: Network,
   now: Position,
-  // The position before each move, oldest first.
+  // The position before each play, which is a move that adds counters or fires.
   past: History = History.new(),
+  // The other moves, oldest first. Each is a drag or a change to the drawing.
+  changes: List<Change> = [],
 }
-  claim @now.changed_at() <= @past.positions.size
-    and every at, earlier in @past.positions { earlier.changed_at() <= at }
-  claim every i in @now.changed_at()..@past.positions.size { is_later(@now, @past.positions[i]) }
-  claim every j in 0..@past.positions.size {
-    every i in @past.positions[j].changed_at()..j {
-      is_later(@past.positions[j], @past.positions[i])
-    }
+  claim @now.is_on(@network) and leads_to(@past.positions, @changes, @now)
+
+// Returns whether these plays and changes, each in its turn, are the moves that led to `now`.
+spec fn leads_to(past: [Position], changes: [Change], now: Position) -> Bool {
+  decreases past.size + changes.size
+
+  first = if changes.last() is some(change) { change.plays_before } else { 0 }
+  if first < past.size {
+    previous = past[past.size - 1]
+    now.is_on(previous.network)
+      and now.carried == past[first].firings
+      and (every at in first..past.size { is_later(now, past[at]) })
+      and leads_to(past[..past.size - 1], changes, previous)
+  } else if changes.last() is some(change) {
+    first == past.size
+      and now.is_fresh()
+      and change.led_to(now)
+      and leads_to(past, changes[..changes.size - 1], change.before)
+  } else {
+    now.is_fresh()
   }
+}
 
 // Between drags and changes to the drawing, each move adds counters or else fires something, so a
 // game never stands still.
@@ -53,15 +71,16 @@ export fn Game.new(piles: [Int], links: [Link], drains: [Int]) -> Game fails Bad
   claim if succeeds {
     result.piles() == piles
       and result.move_count() == 0
-      and result.now.last_change is none
+      and result.now.is_fresh()
       and (every count in result.firings() { count == 0 })
-      and result.now.network.links == links
-      and (every dot in 0..piles.size { result.now.network.is_drain[dot] == drains.has(dot) })
+      and result.network.links == links
+      and (every dot in 0..piles.size { result.network.is_drain[dot] == drains.has(dot) })
   }
 
   claim never panics
 
-  Game { now: Position(Frozen.of(Network(piles.size, links, drains)), piles) }
+  network = Network(piles.size, links, drains)
+  Game { now: Position(network, piles), network }
 }
 
 // Returns the counters on each dot. A drain's pile is what it has swallowed. The result is lent
@@ -74,34 +93,34 @@ export fn Game.firings(self) -> [Int] { @now.firings }
 
 // Returns the links in the order in which they were given or drawn, each with its ends in the order
 // given. The result is lent until the next move or undo.
-export fn Game.links(self) -> [Link] { @now.network.links }
+export fn Game.links(self) -> [Link] { @network.links }
 
 // Returns the drains, in increasing order.
 export fn Game.drains(self) -> List<Int> {
-  claim @now.network.are_drains(result)
+  claim @network.are_drains(result)
   claim never panics
 
-  @now.network.drains()
+  @network.drains()
 }
 
 // Returns how many moves can be undone. A move is a call that added or dragged counters, fired
 // something or changed the drawing.
-export fn Game.move_count(self) -> Int { @past.positions.size }
+export fn Game.move_count(self) -> Int { @past.positions.size + @changes.size }
 
 // Returns the dots that can fire, in increasing order.
 export fn Game.ready_dots(self) -> List<Int> {
   claim @now.are_ready_dots(result)
   claim never panics
 
-  @now.ready_dots()
+  @now.ready_dots(@network)
 }
 
 // Returns whether no dot can fire.
 export fn Game.is_settled(self) -> Bool {
-  claim result == every dot, pile in @piles() { not may_fire(@now.network, dot, pile) }
+  claim result == every dot, pile in @piles() { not may_fire(@network, dot, pile) }
   claim never panics
 
-  @now.is_settled()
+  @now.is_settled(@network)
 }
 
 // Returns how many moves ago the piles were last as they are now, or none if no move began with
@@ -109,9 +128,9 @@ export fn Game.is_settled(self) -> Bool {
 // change to the drawing. No order of firings settles a game that has repeated a position.
 export fn Game.repeats(self) -> Int? {
   claim (result is none)
-    == every at in @now.changed_at()..@past.positions.size { @past.positions[at].piles != @piles() }
+    == every at in @changed_at()..@past.positions.size { @past.positions[at].piles != @piles() }
   claim if result is some(moves) {
-    1 <= moves <= @past.positions.size - @now.changed_at()
+    1 <= moves <= @past.positions.size - @changed_at()
       and @past.positions[@past.positions.size - moves].piles == @piles()
       and every at in @past.positions.size - moves + 1..@past.positions.size {
         @past.positions[at].piles != @piles()
@@ -121,7 +140,7 @@ export fn Game.repeats(self) -> Int? {
   claim if result is not none { @now.is_endless() }
   claim never panics
 
-  at = try @past.find(@now.piles, first: @now.changed_at())
+  at = try @past.find(@now.piles, first: @changed_at())
   proof position.repeat_is_endless(@past.positions[at], @now)
   @past.positions.size - at
 }
@@ -131,13 +150,18 @@ export fn Game.repeats(self) -> Int? {
 export fn Game.forecast(self) -> Forecast fails Overflow {
   claim if succeeds { result.is_true_of(@now) } else { is_beyond_counting(@now) }
   claim if is_countable(@now) { succeeds }
-  claim if @now.is_endless() and has_countable_links(@now.network) {
-    succeeds and result is :forever
-  }
+  claim if @now.is_endless() and has_countable_links(@network) { succeeds and result is :forever }
 
   claim never panics
 
-  forecast.of(@now)
+  // A change keeps no copy of the counts, but the first play after it began with them.
+  at_change = if @changed_at() < @past.positions.size {
+    @past.positions[@changed_at()]
+  } else {
+    @now
+  }
+
+  forecast.of(@network, @now, carried: at_change.firings)
 }
 
 // Plays two lists of dots to fire, each from the current position. It makes no move.
@@ -150,7 +174,7 @@ export fn Game.compare(self, first: [Int], second: [Int]) -> Comparison {
 
   claim never panics
 
-  comparison.of(@now, first, second)
+  comparison.of(@network, @now, first, second)
 }
 
 // Puts more counters on a dot, and fires nothing.
@@ -169,26 +193,25 @@ export fn Game.add(edit self, dot: Int, count: Int) fails BadInput {
     @piles() == (old @piles()).with_item_at(dot, old @piles()[dot] + count)
   }
 
-  claim @firings() == old @firings() and identical(@now.network, old @now.network)
-  claim identical(@now.last_change, old @now.last_change)
+  claim @firings() == old @firings() and identical(@network, old @network)
   claim if succeeds and count > 0 {
-    @is_one_move_after(old self)
+    @is_one_play_after(old self)
   } else {
     identical(self, old self)
   }
 
   claim never panics
 
-  var next = @now
-  next.add(dot, count)
-  if count > 0 { @move_to(next) }
+  before = copy @now
+  @now.add(dot, count)
+  if count > 0 { @past.push(before) }
 }
 
 // Drags counters from one dot to any other, linked or not, and fires nothing. A drain swallows them
 // at once. Dragging none, or from a dot to itself, isn't a move.
 export fn Game.drag(edit self, from: Int, to: Int, count: Int) fails BadDrag {
   spec has_both = (old self).has_dot(from) and (old self).has_dot(to)
-  spec is_from_drain = (old self).has_dot(from) and (old @now).network.is_drain[from]
+  spec is_from_drain = (old self).has_dot(from) and (old @network).is_drain[from]
   spec held = item(old @piles(), from)
 
   claim succeeds == (has_both and not is_from_drain and 0 <= count <= held)
@@ -212,25 +235,25 @@ export fn Game.drag(edit self, from: Int, to: Int, count: Int) fails BadDrag {
   // No counter is made or lost, and nothing else is touched.
   claim @piles().sum() == old @piles().sum() and @piles().size == old @piles().size
   claim every dot, pile in @piles() { dot == from or dot == to or pile == old @piles()[dot] }
-  claim @firings() == old @firings() and identical(@now.network, old @now.network)
+  claim @firings() == old @firings() and identical(@network, old @network)
   claim never panics
 
   if not 0 <= from < @now.piles.size { fail :no_such_dot(from) }
   if not 0 <= to < @now.piles.size { fail :no_such_dot(to) }
   if count < 0 { fail :negative_count(count) }
-  if @now.network.is_drain[from] { fail :drain }
+  if @network.is_drain[from] { fail :drain }
   if @now.piles[from] < count { fail :short_by(count - @now.piles[from]) }
-  if count > 0 and from != to {
-    @move_to(@now.dragged(from, to, count, @past.positions.size + 1))
-  }
+  if count == 0 or from == to { return }
+  keep(edit @changes, :dragged(from, to, count), @past, @now)
+  @now.drag(from, to, count)
 }
 
 // Fires one dot, which sends a counter along each of its links.
 export fn Game.fire(edit self, dot: Int) fails Refusal {
-  spec links = (old @now).network.links
+  spec links = (old @network).links
 
-  claim succeeds == may_fire(@now.network, dot, item(old @piles(), dot))
-  claim if fails Refusal(reason) { reason.explains(@now.network, dot, item(@piles(), dot)) }
+  claim succeeds == may_fire(@network, dot, item(old @piles(), dot))
+  claim if fails Refusal(reason) { reason.explains(@network, dot, item(@piles(), dot)) }
   claim if succeeds {
     @firings() == (old @firings()).with_item_at(dot, old @firings()[dot] + 1)
       and every other in 0..@piles().size {
@@ -241,26 +264,25 @@ export fn Game.fire(edit self, dot: Int) fails Refusal {
       }
   }
 
-  claim if succeeds { @is_one_move_after(old self) } else { identical(self, old self) }
+  claim if succeeds { @is_one_play_after(old self) } else { identical(self, old self) }
   claim @piles().sum() == old @piles().sum() and @now.has_same_start(old @now)
   claim never panics except [position.count_is_full]
 
-  if @now.refusal(dot) is some(refusal) { fail refusal }
-  var next = @now
-  next.fire(dot)
-  @move_to(next)
+  if @now.refusal(@network, dot) is some(refusal) { fail refusal }
+  @past.push(@now)
+  @now.fire(@network, dot)
 }
 
 // Fires all the dots that are ready, once each, and returns them in increasing order.
 export fn Game.fire_wave(edit self) -> List<Int> {
   claim (old @now).are_ready_dots(result) and @now.is_one_wave_after(old @now)
-  claim if result.is_empty() { identical(self, old self) } else { @is_one_move_after(old self) }
+  claim if result.is_empty() { identical(self, old self) } else { @is_one_play_after(old self) }
   claim @piles().sum() == old @piles().sum()
   claim never panics except [position.count_is_full]
 
-  var next = @now
-  wave = next.fire_wave()
-  if not wave.is_empty() { @move_to(next) }
+  before = copy @now
+  wave = @now.fire_wave(@network)
+  if not wave.is_empty() { @past.push(before) }
   wave
 }
 
@@ -272,26 +294,28 @@ export fn Game.run_avalanche(edit self, max_waves: u64) -> Avalanche {
   claim if result.waves.is_empty() {
     identical(self, old self)
   } else {
-    @is_one_move_after(old self)
+    @is_one_play_after(old self)
   }
 
   claim @piles().sum() == old @piles().sum()
   claim never panics except [position.count_is_full]
 
-  var next = @now
-  record = avalanche.run(edit next, max_waves)
-  if not record.waves.is_empty() { @move_to(next) }
+  before = copy @now
+  record = avalanche.run(@network, edit @now, max_waves)
+  if not record.waves.is_empty() { @past.push(before) }
   record
 }
 
 // Adds an ordinary dot with no links, counters or firings, and returns its number.
 export fn Game.add_dot(edit self) -> Int {
   claim result == old @piles().size and @is_one_change_after(old self)
-  claim @links() == old @links() and @now.network.is_drain == (old @now).network.is_drain + [false]
+  claim @links() == old @links() and @network.is_drain == (old @network).is_drain + [false]
   claim @piles() == old @piles() + [0] and @firings() == old @firings() + [0]
   claim never panics
 
-  @move_to(@now.with_dot(@past.positions.size + 1))
+  network = @network.with_dot()
+  keep(edit @changes, :redrew(Box.of(replace(edit @network, network)), Box.of(@now)), @past, @now)
+  @now.add_dot(@network)
   @now.piles.size - 1
 }
 
@@ -304,7 +328,7 @@ export fn Game.erase_dot(edit self, dot: Int) fails BadChange {
 
   claim if succeeds {
     lacks_dot(@links(), old @links(), dot)
-      and @now.network.is_drain == (old @now).network.is_drain.without(dot)
+      and @network.is_drain == (old @network).is_drain.without(dot)
       and @piles() == (old @piles()).without(dot)
       and @firings() == (old @firings()).without(dot)
   }
@@ -315,7 +339,9 @@ export fn Game.erase_dot(edit self, dot: Int) fails BadChange {
 
   @check_dot(dot)
   if @now.piles[dot] > 0 { fail :holds_counters(@now.piles[dot]) }
-  @move_to(@now.without_dot(dot, @past.positions.size + 1))
+  network = @network.without_dot(dot)
+  keep(edit @changes, :redrew(Box.of(replace(edit @network, network)), Box.of(@now)), @past, @now)
+  @now.remove_dot(@network, dot)
 }
 
 // Draws a link after all the others. It can be a loop, or join two dots that already have a link.
@@ -326,14 +352,14 @@ export fn Game.draw_link(edit self, a: Int, b: Int) fails BadChange {
   }
 
   claim if succeeds { @links() == old @links() + [Link { a, b }] }
-  claim @now.network.is_drain == (old @now).network.is_drain
+  claim @network.is_drain == (old @network).is_drain
   claim @piles() == old @piles() and @firings() == old @firings()
   claim if succeeds { @is_one_change_after(old self) } else { identical(self, old self) }
   claim never panics
 
   @check_dot(a)
   @check_dot(b)
-  @redraw(@now.network.with_link(a, b))
+  @redraw(@network.with_link(a, b))
 }
 
 // Erases the latest link between two dots, which can be named in either order.
@@ -348,14 +374,14 @@ export fn Game.erase_link(edit self, a: Int, b: Int) fails BadChange {
   }
 
   claim if succeeds { lacks_latest_link(@links(), old @links(), a, b) }
-  claim @now.network.is_drain == (old @now).network.is_drain
+  claim @network.is_drain == (old @network).is_drain
   claim @piles() == old @piles() and @firings() == old @firings()
   claim if succeeds { @is_one_change_after(old self) } else { identical(self, old self) }
   claim never panics
 
   @check_dot(a)
   @check_dot(b)
-  network = @now.network.without_link(a, b) else fail :no_such_link
+  network = @network.without_link(a, b) else fail :no_such_link
   @redraw(network)
 }
 
@@ -365,11 +391,11 @@ export fn Game.set_drain(edit self, dot: Int, is_drain: Bool) fails BadChange {
   claim succeeds == @has_dot(dot)
   claim if fails BadChange(reason) { reason == :no_such_dot(dot) }
   claim if succeeds {
-    @now.network.is_drain == (old @now).network.is_drain.with_item_at(dot, is_drain)
+    @network.is_drain == (old @network).is_drain.with_item_at(dot, is_drain)
   }
 
   claim @links() == old @links() and @piles() == old @piles() and @firings() == old @firings()
-  claim if succeeds and (old @now).network.is_drain[dot] != is_drain {
+  claim if succeeds and (old @network).is_drain[dot] != is_drain {
     @is_one_change_after(old self)
   } else {
     identical(self, old self)
@@ -378,7 +404,7 @@ export fn Game.set_drain(edit self, dot: Int, is_drain: Bool) fails BadChange {
   claim never panics
 
   @check_dot(dot)
-  if @now.network.is_drain[dot] != is_drain { @redraw(@now.network.with_drain(dot, is_drain)) }
+  if @network.is_drain[dot] != is_drain { @redraw(@network.with_drain(dot, is_drain)) }
 }
 
 // Takes back the last move. Returns false if there's none.
@@ -388,7 +414,13 @@ export fn Game.undo(edit self) -> Bool {
   claim never panics
   claim never allocates
 
-  @now = @past.pop() else return false
+  if @past.positions.size > @changed_at() and @past.pop() is some(before) {
+    @now = before
+  } else {
+    change = @changes.pop() else return false
+    change.undo(edit @network, edit @now)
+  }
+
   true
 }
 
@@ -399,14 +431,18 @@ fn Game.check_dot(self, dot: Int) fails BadChange {
 fn Game.redraw(edit self, take network: Network) {
   proved require network.size() == @now.piles.size
 
-  @move_to(@now.redrawn(network, @past.positions.size + 1))
+  keep(edit @changes, :redrew(Box.of(replace(edit @network, network)), Box.of(@now)), @past, @now)
+  @now.redraw(@network)
 }
 
-fn Game.move_to(edit self, take next: Position) {
-  proved require next.changed_at() == @past.positions.size + 1
-    or (next.changed_at() == @now.changed_at() and is_later(next, @now))
+// Keeps what undo needs of a change. Call it before the change is made to `now`.
+fn keep(edit changes: List<Change>, take kind: Kind, past: History, now: Position) {
+  changes.push(Change { kind, plays_before: past.positions.size, before: proof_only(now) })
+}
 
-  @past.push(replace(edit @now, next))
+// Returns how many plays came before the last change, or 0 if there's been no change.
+pub fn Game.changed_at(self) -> Size {
+  if @changes.last() is some(change) { change.plays_before } else { 0 }
 }
 
 pub spec fn Game.has_dot(self, dot: Int) -> Bool { 0 <= dot < @piles().size }
@@ -414,14 +450,28 @@ pub spec fn Game.has_dot(self, dot: Int) -> Bool { 0 <= dot < @piles().size }
 // This compares all but the history's hash table, which undo doesn't shrink and no answer depends
 // on.
 pub spec fn Game.is_same_as(self, other: Game) -> Bool {
-  identical(@now, other.now) and identical(@past.positions, other.past.positions)
+  identical(@network, other.network)
+    and identical(@now, other.now)
+    and identical(@past.positions, other.past.positions)
+    and identical(@changes, other.changes)
 }
 
 pub spec fn Game.is_one_move_after(self, before: Game) -> Bool {
-  identical(@past.positions, before.past.positions + [before.now])
-    and @move_count() == before.move_count() + 1
+  @is_one_play_after(before) or @is_one_change_after(before)
+}
+
+pub spec fn Game.is_one_play_after(self, before: Game) -> Bool {
+  @move_count() == before.move_count() + 1
+    and identical(@past.positions, before.past.positions + [before.now])
+    and identical(@changes, before.changes)
 }
 
 pub spec fn Game.is_one_change_after(self, before: Game) -> Bool {
-  @is_one_move_after(before) and @now.begins_afresh_at(@move_count())
+  @move_count() == before.move_count() + 1
+    and identical(@past.positions, before.past.positions)
+    and @changes.last() is some(change)
+    and identical(@changes, before.changes + [change])
+    and identical(change.before, before.now)
+    and @changed_at() == @past.positions.size
+    and @now.is_fresh()
 }

@@ -1,4 +1,5 @@
 // Plays two children's firing orders from the same start, and says how the results compare.
+import ./network { Network }
 import ./position { Position, Refusal }
 import ./rules { is_legal_step, item, pile_after, settles, tally }
 
@@ -26,13 +27,15 @@ pub type Agreement =
 
 pub data Comparison { first: Attempt, second: Attempt, agreement: Agreement }
 
-pub fn of(now: Position, first_order: [Int], second_order: [Int]) -> Comparison {
+pub fn of(network: Network, now: Position, first_order: [Int], second_order: [Int]) -> Comparison {
+  proved require now.is_on(network)
   claim result.first.describes(now, first_order) and result.second.describes(now, second_order)
   claim result.is_fair()
+  claim never panics
 
   var first_end = now.restarted(), second_end = now.restarted()
-  first = play(edit first_end, first_order)
-  second = play(edit second_end, second_order)
+  first = play(network, edit first_end, first_order)
+  second = play(network, edit second_end, second_order)
   agreement: Agreement = if first.piles != second.piles {
     :apart
   } else if first.firings != second.firings {
@@ -46,11 +49,12 @@ pub fn of(now: Position, first_order: [Int], second_order: [Int]) -> Comparison 
   Comparison { first, second, agreement }
 }
 
-fn play(edit now: Position, order: [Int]) -> Attempt {
-  proved require now.placed == now.piles and every count in now.firings { count == 0 }
-  proved require now.last_change is none
+fn play(network: Network, edit now: Position, order: [Int]) -> Attempt {
+  proved require now.is_on(network) and now.is_fresh()
+  proved require every count in now.firings { count == 0 }
   claim result.describes(old now, order)
   claim now.has_same_start(old now) and result.piles == now.piles and result.firings == now.firings
+  claim never panics
 
   var played: Size = 0, mistake: Refusal? = none
   while played < order.size {
@@ -60,13 +64,19 @@ fn play(edit now: Position, order: [Int]) -> Attempt {
     // So no count can fill up.
     invariant every count in now.firings { count <= played }
 
-    mistake = now.refusal(order[played])
+    mistake = now.refusal(network, order[played])
     if mistake is not none { break }
-    now.fire(order[played])
+    now.fire(network, order[played])
     played += 1
   }
 
-  Attempt { played, mistake, piles: now.piles, firings: now.firings, is_settled: now.is_settled() }
+  Attempt {
+    played,
+    mistake,
+    piles: now.piles,
+    firings: now.firings,
+    is_settled: now.is_settled(network),
+  }
 }
 
 // Returns whether this is what comes of playing an order as far as it's legal.

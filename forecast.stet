@@ -2,8 +2,8 @@
 // can take longer than a lifetime on a drawing of a few hundred dots.
 import ./lemmas
 import ./network { Network }
-import ./position { Position, carried }
-import ./rules { Plan, all_reach_unfired, is_at_most, is_unavoidable, pile_after, settles }
+import ./position { Position }
+import ./rules { Plan, all_reach_unfired, is_at_most, is_unavoidable, item, pile_after, settles }
 import ./tardos
 import ./trapping
 
@@ -22,26 +22,28 @@ pub type Forecast =
 pub type Overflow = too_many_firings
 
 // Plays the game out if its counts fit. If they don't, it can still be seen to be endless.
-pub fn of(start: Position) -> Forecast fails Overflow {
+// `carried` is how often each dot had fired by the last change.
+pub fn of(network: Network, start: Position, carried: [Int]) -> Forecast fails Overflow {
+  proved require start.is_on(network) and carried == start.carried
   claim if succeeds { result.is_true_of(start) } else { is_beyond_counting(start) }
   claim if is_countable(start) { succeeds }
   claim if start.is_endless() and has_countable_links(start.network) { succeeds }
   claim terminates
 
-  play_out(start) catch overflow {
-    if not goes_on_forever(start) { fail overflow }
+  play_out(network, start, carried) catch overflow {
+    if not goes_on_forever(network, start) { fail overflow }
     :forever
   }
 }
 
 // Decides whether a game is endless by playing with few counters, however many it has. Counters
 // that can reach a drain, or are on a dot with no links, always come to rest, so they're left out.
-fn goes_on_forever(start: Position) -> Bool fails Overflow {
+fn goes_on_forever(network: Network, start: Position) -> Bool fails Overflow {
+  proved require start.is_on(network)
   claim if succeeds { result == start.is_endless() }
   claim if has_countable_links(start.network) { succeeds }
   claim never panics
 
-  network = start.network
   never_fires = List.filled_by(network.size(), dot => {
     network.is_drain[dot] or network.neighbors[dot].is_empty()
   })
@@ -60,12 +62,13 @@ fn goes_on_forever(start: Position) -> Bool fails Overflow {
     return true
   }
 
-  play_out(trapped) is :forever
+  play_out(network, trapped, trapped.firings) is :forever
 }
 
 // Plays on until the game settles, or every dot in some connected piece has fired. One of those has
 // to happen, since a dot that fired forever would make all of its neighbors do so too.
-fn play_out(start: Position) -> Forecast fails Overflow {
+fn play_out(network: Network, start: Position, carried: [Int]) -> Forecast fails Overflow {
+  proved require start.is_on(network) and carried == start.carried
   claim if succeeds { result.is_true_of(start) } else { is_beyond_counting(start) }
   claim if is_countable(start) { succeeds }
   claim terminates
@@ -75,7 +78,7 @@ fn play_out(start: Position) -> Forecast fails Overflow {
 
   // These are the recent firing counts as they were before the latest sweep.
   spec var checked = start.recent
-  while not now.is_settled() {
+  while not now.is_settled(network) {
     invariant checked_when_unfired == -1
       or (checked_when_unfired == checked.count(count => count == 0)
         and is_at_most(checked, now.recent)
@@ -86,19 +89,23 @@ fn play_out(start: Position) -> Forecast fails Overflow {
     proof sum_bounds(now.firings, count => count, 0, Int.max_value())
 
     // The answer can only change when a dot fires for the first time since the last change.
-    unfired = now.unfired_count()
-    if unfired != checked_when_unfired and has_whole_piece_fired(now) { return :forever }
+    unfired = now.unfired_count(carried)
+    if unfired != checked_when_unfired and has_whole_piece_fired(network, now, carried) {
+      return :forever
+    }
+
     checked_when_unfired = unfired
     spec checked = now.recent
     proof tardos.counts_are_bounded(now.network.links, now.placed, now.recent)
-    sweep(edit now)
+    sweep(network, edit now)
   }
 
   :settles(Outcome { piles: now.piles, firings: now.firings })
 }
 
 // Fires each dot in turn as often as its pile allows, so that a huge pile is spread in few sweeps.
-fn sweep(edit now: Position) fails Overflow {
+fn sweep(network: Network, edit now: Position) fails Overflow {
+  proved require now.is_on(network)
   claim now.has_same_start(old now)
   claim if fails { is_beyond_counting(now) }
   claim if fails {
@@ -106,7 +113,7 @@ fn sweep(edit now: Position) fails Overflow {
   }
 
   claim is_at_most(old now.firings, now.firings)
-  claim if succeeds and not (old now).is_settled() { now.firings.sum() > old now.firings.sum() }
+  claim if succeeds and not (old now).is_at_rest() { now.firings.sum() > old now.firings.sum() }
   claim never panics
 
   for dot in 0..now.piles.size {
@@ -114,21 +121,22 @@ fn sweep(edit now: Position) fails Overflow {
     invariant now.firings.sum() > old now.firings.sum()
       or (identical(now, old now) and every earlier in 0..dot { not now.is_ready(earlier) })
 
-    if now.refusal(dot) is not none { continue }
-    times = now.piles[dot] / now.network.neighbors[dot].size
+    if now.refusal(network, dot) is not none { continue }
+    times = now.piles[dot] / network.neighbors[dot].size
     proof lemmas.legal_firing_is_unavoidable(now.network, now.placed, now.recent, dot, times)
     if times > Int.max_value() - now.firings[dot] { fail :too_many_firings }
-    now.fire(dot, times)
+    now.fire(network, dot, times)
   }
 }
 
 // Returns whether some dot has no path to one that hasn't fired. Drains never fire, so that's a
 // piece with no drain, and one firing of each of its dots is a round trip. This is Tardos's test.
 // Firings from before the last change say nothing about the game since, so they don't count.
-fn has_whole_piece_fired(now: Position) -> Bool {
+fn has_whole_piece_fired(network: Network, now: Position, carried: [Int]) -> Bool {
+  proved require now.is_on(network) and carried == now.carried
   claim if result { now.is_endless() } else { all_reach_unfired(now.network.links, now.recent) }
 
-  reaches_unfired = now.network.spread(now.unfired())
+  reaches_unfired = network.spread(now.unfired(carried))
   dot = reaches_unfired.find(false) else return false
 
   spec trip = reaches_unfired.map(reaches => if reaches { 0 } else { 1 })
@@ -156,7 +164,7 @@ pub spec fn Forecast.is_true_of(self, start: Position) -> Bool {
 pub spec fn is_beyond_counting(start: Position) -> Bool {
   every plan: Plan {
     if settles(start.network, start.placed, plan.firings) {
-      any dot, count in plan.firings { carried(start.last_change, dot) + count > Int.max_value() }
+      any dot, count in plan.firings { item(start.carried, dot) + count > Int.max_value() }
     }
   }
 }
@@ -165,7 +173,7 @@ pub spec fn is_beyond_counting(start: Position) -> Bool {
 // count that was carried through a change.
 pub spec fn is_countable(start: Position) -> Bool {
   every dot in 0..start.piles.size {
-    carried(start.last_change, dot) + start.piles.sum() * start.piles.size <= Int.max_value()
+    item(start.carried, dot) + start.piles.sum() * start.piles.size <= Int.max_value()
   }
 }
 

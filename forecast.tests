@@ -118,6 +118,6 @@ test "a forecast agrees with playing until the game settles or repeats" (
 
 test "trapped counters alone decide whether a game is endless" (sketch: Sketch) {
   table = sketch.table()
-  start = Position(Frozen.of(Network(table.piles.size, table.links, table.drains)), table.piles)
-  expect goes_on_forever(start) == (table.forecast() == :forever)
+  network = Network(table.piles.size, table.links, table.drains)
+  expect goes_on_forever(network, Position(network, table.piles)) == (table.forecast() == :forever)
 }

@@ -3,9 +3,7 @@ import ./network { Network }
 type Pile = Int where 0 <= it < 40
 type Step = push(Pile, Pile) | push_many | pop | pop_many
 
-fn position_with(piles: [Int]) -> Position {
-  Position(Frozen.of(Network(piles.size, [], [])), piles)
-}
+fn position_with(piles: [Int]) -> Position { Position(Network(piles.size, [], []), piles) }
 
 test "a history finds what a search from its end would, as its table grows" (steps: [Step; 12]) {
   var history = History.new(), plain = List<List<Int>>()

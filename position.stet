@@ -2,8 +2,8 @@
 import ./lemmas
 import ./network { BadInput, Network }
 import ./rules {
-  gain, is_at_most, is_increasing, is_next_wave, is_unavoidable, item, lacks_dot, link_count,
-  links_between, may_fire, never_settles, once_each, pile_after, settles,
+  gain, is_at_most, is_increasing, is_next_wave, is_unavoidable, item, link_count, links_between,
+  may_fire, never_settles, once_each, pile_after, settles,
 }
 
 // Why a dot can't fire.
@@ -40,18 +40,12 @@ pub type BadDrag =
   // The dot dragged from holds this many too few.
   | short_by(Int)
 
-// A change to the drawing, or a drag. Play begins afresh from either, since the firings before it
-// no longer say how the game can end.
-pub data Change {
-  // Which move it was, counting from 1.
-  move_number: Size,
-  // How often each dot had fired by then.
-  firings: List<Int>,
-}
-
+// A position doesn't hold its drawing, so a copy of one costs nothing for each link. The calls that
+// need the drawing are lent it, and have to prove that it's the right one.
 pub type Position {
-  pub readonly network: Frozen<Network>,
-  pub readonly last_change: Frozen<Change>?,
+  pub readonly network: ProofOnly<Network>,
+  // How often each dot had fired by the last change, which is a drag or a change to the drawing.
+  pub readonly carried: ProofOnly<List<Int>>,
   // The counters that each dot held after the last change, with those put on it by hand since.
   pub readonly placed: ProofOnly<List<Int>>,
   // How often each dot has fired since the last change.
@@ -66,12 +60,12 @@ pub type Position {
     and @firings.size == @piles.size
     and @placed.size == @piles.size
     and @recent.size == @piles.size
-  claim if @last_change is some(change) { change.firings.size == @piles.size }
+    and @carried.size == @piles.size
   claim every pile in @piles { pile >= 0 }
   claim every count in @placed { count >= 0 }
   claim every count in @firings { count >= 0 }
   claim every dot, count in @recent {
-    0 <= count <= @firings[dot] and @firings[dot] == carried(@last_change, dot) + count
+    0 <= count <= @firings[dot] and @firings[dot] == @carried[dot] + count
   }
   // No counter appears or vanishes, and each got where it is by crossing links.
   claim @piles.sum() == @total and @placed.sum() == @total
@@ -85,37 +79,34 @@ pub type Position {
     if @network.is_drain[dot] { @recent[dot] == 0 }
   }
 
-// Returns how many of a dot's firings came before the last change.
-pub spec fn carried(last_change: Frozen<Change>?, dot: Int) -> Int {
-  if last_change is some(change) { item(change.firings, dot) } else { 0 }
-}
+pub spec fn Position.is_on(self, network: Network) -> Bool { identical(@network, network) }
 
-pub fn Position.new(take network: Frozen<Network>, piles: [Int]) -> Position fails BadInput {
+pub fn Position.new(network: Network, piles: [Int]) -> Position fails BadInput {
   proved require piles.size == network.size()
   claim succeeds == ((every pile in piles { pile >= 0 }) and piles.sum() <= Int.max_value())
   claim if succeeds {
-    identical(result.network, network) and result.piles == piles and result.placed == piles
+    result.is_on(network) and result.piles == piles and result.is_fresh()
   }
 
   claim if succeeds {
-    result.last_change is none and every count in result.firings { count == 0 }
+    every count in result.firings { count == 0 }
   }
 
   if piles.first_where(pile => pile < 0) is some(pile) { fail :negative_count(pile) }
   var total = 0
   for pile in piles { total = total.checked_add(pile) else fail :too_many_counters }
 
-  begin(network, piles, total)
+  begin(proof_only(network), piles, total)
 }
 
-fn begin(take network: Frozen<Network>, take piles: List<Int>, total: Int) -> Position {
+fn begin(network: ProofOnly<Network>, take piles: List<Int>, total: Int) -> Position {
   proved require piles.size == network.size() and piles.sum() == total
   proved require every pile in piles { pile >= 0 }
 
   firings = List.filled(piles.size, 0)
   Position {
     network,
-    last_change: none,
+    carried: proof_only(firings),
     placed: proof_only(piles),
     recent: proof_only(firings),
     piles,
@@ -126,8 +117,8 @@ fn begin(take network: Frozen<Network>, take piles: List<Int>, total: Int) -> Po
 
 // Returns the same piles as the start of a new game, in which nothing has fired yet.
 pub fn Position.restarted(self) -> Position {
-  claim identical(result.network, @network) and result.piles == @piles and result.placed == @piles
-  claim result.last_change is none and every count in result.firings { count == 0 }
+  claim result.is_on(@network) and result.piles == @piles and result.is_fresh()
+  claim every count in result.firings { count == 0 }
 
   begin(@network, @piles, @total)
 }
@@ -135,8 +126,9 @@ pub fn Position.restarted(self) -> Position {
 // Returns a new game with the same piles, except that the marked dots are empty.
 pub fn Position.restarted_without(self, marks: [Bool]) -> Position {
   proved require marks.size == @piles.size
-  claim identical(result.network, @network) and result.placed == result.piles
-  claim result.last_change is none
+  claim result.is_on(@network)
+    and result.is_fresh()
+    and every count in result.firings { count == 0 }
   claim every dot, pile in result.piles {
     pile == if marks[dot] { 0 } else { @piles[dot] }
   }
@@ -149,116 +141,130 @@ pub fn Position.restarted_without(self, marks: [Bool]) -> Position {
   begin(@network, piles, total)
 }
 
-// Returns the same piles and counts on another drawing of the same dots.
-pub fn Position.redrawn(self, take network: Network, move_number: Size) -> Position {
+// Carries the piles and the counts over to another drawing of the same dots.
+pub fn Position.redraw(edit self, network: Network) {
   proved require network.size() == @piles.size
-  claim identical(result.network.value, network) and result.begins_afresh_at(move_number)
-  claim result.piles == @piles and result.firings == @firings
+  claim @is_on(network) and @is_fresh() and @piles == old @piles and @firings == old @firings
 
-  resume(Frozen.of(network), @piles, @firings, @total, move_number)
+  @network = proof_only(network)
+  @carried = proof_only(@firings)
+  @placed = proof_only(@piles)
+  @recent = proof_only(@piles.map(_ => 0))
 }
 
-pub fn Position.with_dot(self, move_number: Size) -> Position {
-  claim result.network.links == @network.links and result.begins_afresh_at(move_number)
-  claim result.network.is_drain == @network.is_drain + [false]
-  claim result.piles == @piles + [0] and result.firings == @firings + [0]
+// Carries the piles and the counts over to a drawing with one more dot.
+pub fn Position.add_dot(edit self, network: Network) {
+  proved require network.size() == @piles.size + 1
+  claim @is_on(network) and @is_fresh()
+  claim @piles == old @piles + [0] and @firings == old @firings + [0]
 
-  resume(Frozen.of(@network.with_dot()), @piles + [0], @firings + [0], @total, move_number)
+  @piles.push(0)
+  @firings.push(0)
+  @network = proof_only(network)
+  @carried = proof_only(@firings)
+  @placed = proof_only(@piles)
+  @recent = proof_only(@piles.map(_ => 0))
 }
 
-// Each caller has to prove that no counter would be lost with the dot.
-pub fn Position.without_dot(self, dot: Size, move_number: Size) -> Position {
-  proved require dot < @piles.size and @piles[dot] == 0
-  claim lacks_dot(result.network.links, @network.links, dot)
-    and result.begins_afresh_at(move_number)
-  claim result.network.is_drain == @network.is_drain.without(dot)
-  claim result.piles == @piles.without(dot) and result.firings == @firings.without(dot)
+// Carries the piles and the counts over to a drawing that lacks a dot. Each caller has to prove
+// that no counter would be lost with it.
+pub fn Position.remove_dot(edit self, network: Network, dot: Size) {
+  proved require network.size() == @piles.size - 1 and dot < @piles.size and @piles[dot] == 0
+  claim @is_on(network) and @is_fresh()
+  claim @piles == (old @piles).without(dot) and @firings == (old @firings).without(dot)
 
-  var piles = @piles, firings = @firings
-  piles.remove(dot)
-  firings.remove(dot)
-  resume(Frozen.of(@network.without_dot(dot)), piles, firings, @total, move_number)
+  @piles.remove(dot)
+  @firings.remove(dot)
+  @network = proof_only(network)
+  @carried = proof_only(@firings)
+  @placed = proof_only(@piles)
+  @recent = proof_only(@piles.map(_ => 0))
 }
 
-// Returns the position after a drag. It shares this drawing, so it costs nothing for each link.
-pub fn Position.dragged(self, from: Size, to: Size, count: Int, move_number: Size) -> Position {
+pub fn Position.drag(edit self, from: Size, to: Size, count: Int) {
   proved require from < @piles.size and to < @piles.size and from != to
   proved require 0 <= count <= @piles[from]
-  claim identical(result.network, @network) and result.begins_afresh_at(move_number)
-  claim result.piles
-    == @piles.with_item_at(from, @piles[from] - count).with_item_at(to, @piles[to] + count)
-  claim result.firings == @firings
+  claim @is_on(old @network) and @is_fresh() and @is_one_drag_after(old self, from, to, count)
 
-  var piles = @piles
-  piles[from] -= count
-  piles[to] += count
-  resume(@network, piles, @firings, @total, move_number)
+  @piles[from] -= count
+  @piles[to] += count
+  @carried = proof_only(@firings)
+  @placed = proof_only(@piles)
+  @recent = proof_only(@piles.map(_ => 0))
 }
 
-// Undo keeps every position, so this copies the lists, which leaves out their spare room.
-fn resume(
-  take network: Frozen<Network>,
-  piles: [Int],
-  firings: [Int],
-  total: Int,
-  move_number: Size,
-) -> Position {
-  proved require piles.size == network.size() == firings.size and piles.sum() == total
-  proved require (every pile in piles { pile >= 0 }) and every count in firings { count >= 0 }
-
-  Position {
-    network,
-    last_change: Frozen.of(Change { move_number, firings }),
-    placed: proof_only(piles),
-    recent: proof_only(piles.map(_ => 0)),
-    piles,
-    firings,
-    total,
-  }
+pub spec fn Position.is_one_drag_after(
+  self,
+  before: Position,
+  from: Int,
+  to: Int,
+  count: Int,
+) -> Bool {
+  piles = before.piles
+  0 <= from < piles.size
+    and 0 <= to < piles.size
+    and from != to
+    and count >= 0
+    and @piles == piles.with_item_at(from, piles[from] - count).with_item_at(to, piles[to] + count)
+    and @firings == before.firings
 }
 
-// Returns whether this move was a change, and left these piles as the start of a new game.
-pub spec fn Position.begins_afresh_at(self, move_number: Int) -> Bool {
-  @changed_at() == move_number and @placed == @piles and every count in @recent { count == 0 }
+// Once undo has put back the piles and the counts, this puts back what the proofs knew of them.
+pub fn Position.go_back(edit self, before: ProofOnly<Position>) {
+  proved require @piles == before.piles and @firings == before.firings
+  claim identical(self, before)
+
+  @network = proof_only(before.network)
+  @carried = proof_only(before.carried)
+  @placed = proof_only(before.placed)
+  @recent = proof_only(before.recent)
 }
 
-// Returns which move was the last change, counting from 1, or 0 if there's been none.
-pub fn Position.changed_at(self) -> Size {
-  if @last_change is some(change) { change.move_number } else { 0 }
+// Returns whether these piles are as the start of a new game, apart from the counts so far.
+pub spec fn Position.is_fresh(self) -> Bool {
+  @placed == @piles and @carried == @firings and every count in @recent { count == 0 }
 }
 
 // Returns, for each dot, whether it has yet to fire since the last change.
-pub fn Position.unfired(self) -> List<Bool> {
+pub fn Position.unfired(self, carried: [Int]) -> List<Bool> {
+  proved require carried == @carried
   claim result == @recent.map(count => count == 0)
 
-  change = @last_change else return @firings.map(count => count == 0)
-  List.filled_by(@firings.size, dot => @firings[dot] == change.firings[dot])
+  List.filled_by(@firings.size, dot => @firings[dot] == carried[dot])
 }
 
-// A forecast asks this before each sweep, so it doesn't allocate unless there's been a change.
-pub fn Position.unfired_count(self) -> Size {
+// A forecast asks this before each sweep, so it doesn't allocate.
+pub fn Position.unfired_count(self, carried: [Int]) -> Size {
+  proved require carried == @carried
   claim result == @recent.count(count => count == 0)
 
-  if @last_change is none { return @firings.count(count => count == 0) }
-  @unfired().count(is_unfired => is_unfired)
+  var unfired: Size = 0
+  for dot, count in @firings {
+    invariant unfired == @recent[..dot].count(recent => recent == 0)
+
+    unfired += Int(count == carried[dot])
+  }
+
+  unfired
 }
 
 // Returns firing counts for the whole game, less the firings that came before the last change.
 pub spec fn Position.since_change(self, firings: [Int]) -> [Int] {
   claim result.size == firings.size
-    and every dot, count in result { count == firings[dot] - carried(@last_change, dot) }
+    and every dot, count in result { count == firings[dot] - item(@carried, dot) }
 
-  range_list(0, firings.size).map(dot => firings[dot] - carried(@last_change, dot))
+  range_list(0, firings.size).map(dot => firings[dot] - item(@carried, dot))
 }
 
 // Returns why a dot can't fire, or none if it can.
-pub fn Position.refusal(self, dot: Int) -> Refusal? {
+pub fn Position.refusal(self, network: Network, dot: Int) -> Refusal? {
+  proved require @is_on(network)
   claim (result is none) == @is_ready(dot)
   claim if result is some(reason) { reason.explains(@network, dot, item(@piles, dot)) }
 
   if not 0 <= dot < @piles.size { return :no_such_dot }
-  if @network.is_drain[dot] { return :drain }
-  needed = @network.neighbors[dot].size
+  if network.is_drain[dot] { return :drain }
+  needed = network.neighbors[dot].size
   if needed == 0 { return :no_links }
   if @piles[dot] < needed { :short_by(needed - @piles[dot]) } else { none }
 }
@@ -267,12 +273,13 @@ pub spec fn Position.is_ready(self, dot: Int) -> Bool {
   0 <= dot < @piles.size and may_fire(@network, dot, @piles[dot])
 }
 
-pub fn Position.ready_dots(self) -> List<Int> {
+pub fn Position.ready_dots(self, network: Network) -> List<Int> {
+  proved require @is_on(network)
   claim @are_ready_dots(result)
 
   var ready = List<Int>()
   for dot in 0..@piles.size {
-    if @refusal(dot) is none { ready.push(dot) }
+    if @refusal(network, dot) is none { ready.push(dot) }
   }
 
   ready
@@ -288,26 +295,27 @@ pub spec fn Position.are_ready_dots(self, dots: [Int]) -> Bool {
 }
 
 // Returns whether no dot can fire.
-pub fn Position.is_settled(self) -> Bool {
-  claim result == settles(@network, @placed, @recent)
+pub fn Position.is_settled(self, network: Network) -> Bool {
+  proved require @is_on(network)
+  claim result == @is_at_rest()
 
   for dot in 0..@piles.size {
-    if @refusal(dot) is none { return false }
+    if @refusal(network, dot) is none { return false }
   }
 
   true
 }
 
+pub spec fn Position.is_at_rest(self) -> Bool { settles(@network, @placed, @recent) }
+
 // Returns whether two positions were played from the same counters on the same network.
 pub spec fn Position.has_same_start(self, other: Position) -> Bool {
-  identical(@network, other.network)
-    and identical(@last_change, other.last_change)
-    and @placed == other.placed
+  @is_on(other.network) and @carried == other.carried and @placed == other.placed
 }
 
 // Fires a dot one or more times in a row. Each caller has to prove that it has the counters.
-pub fn Position.fire(edit self, dot: Size, times: Int = 1) {
-  proved require @is_ready(dot)
+pub fn Position.fire(edit self, network: Network, dot: Size, times: Int = 1) {
+  proved require @is_on(network) and @is_ready(dot)
   proved require times >= 1 and @piles[dot] >= times * link_count(@network.links, dot)
   claim @has_same_start(old self)
   claim @firings == (old @firings).with_item_at(dot, old @firings[dot] + times)
@@ -319,7 +327,7 @@ pub fn Position.fire(edit self, dot: Size, times: Int = 1) {
   }
 
   proof lemmas.legal_firing_is_unavoidable(@network, @placed, @recent, dot, times)
-  neighbors = @network.neighbors[dot]
+  neighbors = network.neighbors[dot]
   @piles[dot] -= times * neighbors.size
   spec lifted = @piles
   for at, neighbor in neighbors {
@@ -353,19 +361,20 @@ pub fn count_is_full(count: Int, times: Int) -> never {
 
 // Fires each dot that's ready now, once, and returns those dots. Firing them in turn is the same as
 // firing them together, since a dot never takes counters from another.
-pub fn Position.fire_wave(edit self) -> List<Int> {
+pub fn Position.fire_wave(edit self, network: Network) -> List<Int> {
+  proved require @is_on(network)
   claim (old self).are_ready_dots(result)
   claim @is_one_wave_after(old self) and is_next_wave(@network, old @piles, result, @piles)
   claim result.is_empty() or @has_fired_since(old self)
 
-  wave = @ready_dots()
+  wave = @ready_dots(network)
   for at, dot in wave {
     invariant every later in at..wave.size { @is_ready(wave[later]) }
     invariant every other in 0..@firings.size {
       @firings[other] == old @firings[other] + Int(wave[..at].has(other))
     }
 
-    @fire(dot)
+    @fire(network, dot)
   }
 
   prove lemmas.minus(@recent, old @recent) == once_each(wave, @piles.size)
@@ -393,7 +402,7 @@ pub fn Position.add(edit self, dot: Int, count: Int) fails BadInput {
 
   claim if fails { identical(self, old self) }
   claim identical(@network, old @network) and @firings == old @firings
-  claim identical(@last_change, old @last_change)
+  claim @carried == old @carried
 
   if not 0 <= dot < @piles.size { fail :no_such_dot(dot) }
   if count < 0 { fail :negative_count(count) }

@@ -7,10 +7,10 @@ import ./rules { is_at_most, item, may_fire, settles }
 // If one order settles a game, then no other fires any dot more often, so every order comes to an
 // end. And any other that settles it has the same piles and firing counts.
 pub proof fn order_does_not_matter(settled: Position, other: Position) {
-  require settled.has_same_start(other), settled.is_settled()
+  require settled.has_same_start(other), settled.is_at_rest()
 
   claim is_at_most(other.firings, settled.firings)
-  claim if other.is_settled() {
+  claim if other.is_at_rest() {
     other.piles == settled.piles and other.firings == settled.firings
   }
 }
@@ -21,9 +21,9 @@ pub proof fn forecast_comes_true(forecast: Forecast, start: Position, later: Pos
 
   claim match forecast {
     :settles(outcome) => is_at_most(later.firings, outcome.firings)
-      and later.is_settled() == (later.firings == outcome.firings)
-      and (if later.is_settled() { later.piles == outcome.piles })
-    :forever => not later.is_settled()
+      and later.is_at_rest() == (later.firings == outcome.firings)
+      and (if later.is_at_rest() { later.piles == outcome.piles })
+    :forever => not later.is_at_rest()
   }
 }
 
@@ -36,8 +36,8 @@ pub proof fn forecast_is_as_in_a_new_game(
   fresh: Position,
   fresh_forecast: Forecast,
 ) {
-  require changed.begins_afresh_at(changed.changed_at()), forecast.is_true_of(changed)
-  require fresh.last_change is none, every count in fresh.firings { count == 0 }
+  require changed.is_fresh(), forecast.is_true_of(changed)
+  require every count in fresh.firings { count == 0 }
   require fresh.network.links == changed.network.links, fresh.piles == changed.piles
   require fresh.network.is_drain == changed.network.is_drain, fresh_forecast.is_true_of(fresh)
 

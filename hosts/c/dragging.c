@@ -4,8 +4,8 @@
 
 enum { DOT_COUNT = 400, MOST_LINKS = DOT_COUNT * (DOT_COUNT - 1) / 2, DRAGS = 1000 };
 
-// README.md gives these as the most that a drag costs.
-enum { BYTES_A_DOT = 24, BYTES_BESIDES = 500 };
+// README.md gives this as the most that a drag costs.
+enum { BYTES_A_DRAG = 300 };
 
 static int64_t piles[DOT_COUNT] = {DRAGS};
 static chips_Link links[MOST_LINKS];
@@ -52,5 +52,5 @@ int main(void) {
   size_t kept = bytes_kept(MOST_LINKS);
   printf("Each of %d drags kept %zu bytes.\n", DRAGS, kept / DRAGS);
   EXPECT(kept == bytes_kept(0));
-  EXPECT(0 < kept && kept <= DRAGS * (DOT_COUNT * BYTES_A_DOT + BYTES_BESIDES));
+  EXPECT(0 < kept && kept <= DRAGS * BYTES_A_DRAG);
 }
