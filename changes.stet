@@ -5,8 +5,12 @@ import ./position { Position }
 pub type Kind =
   // Where the counters came from, where they went, and how many there were.
   | dragged(Size, Size, Int)
-  // The drawing and the counters as they were.
-  | redrew(Box<Network>, Box<Position>)
+  | added_dot
+  | drew_link
+  | switched_drain(Size)
+  // The drawing and the counters as they were before a dot or a link was erased. Putting one back
+  // among the others could need memory, which undo may not have.
+  | erased(Box<Network>, Box<Position>)
 
 // Play begins afresh from a change, since the firings before it no longer say how the game can end.
 pub data Change {
@@ -20,23 +24,37 @@ pub fn Change.undo(take self, edit network: Network, edit now: Position) {
   proved require now.is_on(network) and @led_to(now)
   claim identical(now, old @before) and now.is_on(network)
 
-  match take @kind {
+  Change { kind, before, .. } = take self
+  match take kind {
     :dragged(from, to, count) => now.drag(to, from, count)
-    :redrew(drawing, position) => {
+    :added_dot => {
+      network.take_back_dot(proof_only(before.network))
+      now.remove_dot(network, network.size())
+    }
+    :drew_link => network.take_back_link(proof_only(before.network))
+    :switched_drain(dot) => network.switch_drain(dot)
+    :erased(drawing, position) => {
       network = take drawing.value
       now = take position.value
     }
   }
 
-  now.go_back(@before)
+  now.go_back(before)
 }
 
 // Returns whether this change is what turned the position before it into `after`.
 pub spec fn Change.led_to(self, after: Position) -> Bool {
+  has_same_counters = after.piles == @before.piles and after.firings == @before.firings
   match @kind {
     :dragged(from, to, count) =>
       after.is_on(@before.network) and after.is_one_drag_after(@before, from, to, count)
-    :redrew(drawing, position) =>
+    :added_dot => after.network.is_one_dot_after(@before.network)
+      and after.piles == @before.piles + [0]
+      and after.firings == @before.firings + [0]
+    :drew_link => after.network.is_one_link_after(@before.network) and has_same_counters
+    :switched_drain(dot) =>
+      after.network.is_one_switch_after(@before.network, dot) and has_same_counters
+    :erased(drawing, position) =>
       @before.is_on(drawing.value) and identical(position.value, @before)
   }
 }

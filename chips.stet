@@ -313,8 +313,8 @@ export fn Game.add_dot(edit self) -> Int {
   claim @piles() == old @piles() + [0] and @firings() == old @firings() + [0]
   claim never panics
 
-  network = @network.with_dot()
-  keep(edit @changes, :redrew(Box.of(replace(edit @network, network)), Box.of(@now)), @past, @now)
+  keep(edit @changes, :added_dot, @past, @now)
+  @network.add_dot()
   @now.add_dot(@network)
   @now.piles.size - 1
 }
@@ -340,7 +340,7 @@ export fn Game.erase_dot(edit self, dot: Int) fails BadChange {
   @check_dot(dot)
   if @now.piles[dot] > 0 { fail :holds_counters(@now.piles[dot]) }
   network = @network.without_dot(dot)
-  keep(edit @changes, :redrew(Box.of(replace(edit @network, network)), Box.of(@now)), @past, @now)
+  keep(edit @changes, :erased(Box.of(replace(edit @network, network)), Box.of(@now)), @past, @now)
   @now.remove_dot(@network, dot)
 }
 
@@ -359,7 +359,9 @@ export fn Game.draw_link(edit self, a: Int, b: Int) fails BadChange {
 
   @check_dot(a)
   @check_dot(b)
-  @redraw(@network.with_link(a, b))
+  keep(edit @changes, :drew_link, @past, @now)
+  @network.draw_link(a, b)
+  @now.redraw(@network)
 }
 
 // Erases the latest link between two dots, which can be named in either order.
@@ -382,7 +384,8 @@ export fn Game.erase_link(edit self, a: Int, b: Int) fails BadChange {
   @check_dot(a)
   @check_dot(b)
   network = @network.without_link(a, b) else fail :no_such_link
-  @redraw(network)
+  keep(edit @changes, :erased(Box.of(replace(edit @network, network)), Box.of(@now)), @past, @now)
+  @now.redraw(@network)
 }
 
 // Makes a dot a drain, or an ordinary dot again. Its pile stays as it is, so a former drain has
@@ -404,7 +407,10 @@ export fn Game.set_drain(edit self, dot: Int, is_drain: Bool) fails BadChange {
   claim never panics
 
   @check_dot(dot)
-  if @network.is_drain[dot] != is_drain { @redraw(@network.with_drain(dot, is_drain)) }
+  if @network.is_drain[dot] == is_drain { return }
+  keep(edit @changes, :switched_drain(dot), @past, @now)
+  @network.switch_drain(dot)
+  @now.redraw(@network)
 }
 
 // Takes back the last move. Returns false if there's none.
@@ -426,13 +432,6 @@ export fn Game.undo(edit self) -> Bool {
 
 fn Game.check_dot(self, dot: Int) fails BadChange {
   if not 0 <= dot < @now.piles.size { fail :no_such_dot(dot) }
-}
-
-fn Game.redraw(edit self, take network: Network) {
-  proved require network.size() == @now.piles.size
-
-  keep(edit @changes, :redrew(Box.of(replace(edit @network, network)), Box.of(@now)), @past, @now)
-  @now.redraw(@network)
 }
 
 // Keeps what undo needs of a change. Call it before the change is made to `now`.

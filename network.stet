@@ -78,7 +78,8 @@ pub fn Network.new(dot_count: Size, links: [Link], drains: [Int]) -> Network fai
   connect(links, is_drain)
 }
 
-// Undo keeps every drawing, so this copies the lists, which leaves out their spare room.
+// Undo keeps the drawing from before each erasure, so this copies the lists, which leaves out their
+// spare room.
 fn connect(links: [Link], is_drain: [Bool]) -> Network {
   proved require every link in links { 0 <= link.a < is_drain.size and 0 <= link.b < is_drain.size }
   claim result.links == links and result.is_drain == is_drain
@@ -97,10 +98,26 @@ fn connect(links: [Link], is_drain: [Bool]) -> Network {
 // Returns the number of dots, including drains.
 pub fn Network.size(self) -> Size { @neighbors.size }
 
-pub fn Network.with_dot(self) -> Network {
-  claim result.links == @links and result.is_drain == @is_drain + [false]
+pub fn Network.add_dot(edit self) {
+  claim @is_one_dot_after(old self)
 
-  connect(@links, @is_drain + [false])
+  @is_drain.push(false)
+  @neighbors.push([])
+}
+
+pub fn Network.take_back_dot(edit self, before: ProofOnly<Network>) {
+  proved require @is_one_dot_after(before)
+  claim identical(self, before)
+
+  @is_drain.pop()
+  @neighbors.pop()
+}
+
+pub spec fn Network.is_one_dot_after(self, before: Network) -> Bool {
+  @links == before.links
+    and @is_drain == before.is_drain + [false]
+    and @neighbors.size == before.size() + 1
+    and every dot, ends in before.neighbors { @neighbors[dot] == ends }
 }
 
 // Leaves out a dot and its links, and takes one off each higher dot's number.
@@ -119,11 +136,33 @@ pub fn Network.without_dot(self, dot: Size) -> Network {
   connect(links, is_drain)
 }
 
-pub fn Network.with_link(self, a: Size, b: Size) -> Network {
+pub fn Network.draw_link(edit self, a: Size, b: Size) {
   proved require a < @size() and b < @size()
-  claim result.links == @links + [Link { a, b }] and result.is_drain == @is_drain
+  claim @links == old @links + [Link { a, b }] and @is_one_link_after(old self)
 
-  connect(@links + [Link { a, b }], @is_drain)
+  @links.push(Link { a, b })
+  @neighbors[a].push(b)
+  if a != b { @neighbors[b].push(a) }
+}
+
+pub fn Network.take_back_link(edit self, before: ProofOnly<Network>) {
+  proved require @is_one_link_after(before)
+  claim identical(self, before)
+
+  Link { a, b } = @links[@links.size - 1]
+  @links.pop()
+  @neighbors[a].pop()
+  if a != b { @neighbors[b].pop() }
+}
+
+pub spec fn Network.is_one_link_after(self, before: Network) -> Bool {
+  @links.last() is some(link)
+    and @links == before.links + [link]
+    and @is_drain == before.is_drain
+    and every dot, ends in before.neighbors {
+      @neighbors[dot].size == ends.size + Int(dot == link.a or dot == link.b)
+        and @neighbors[dot][..ends.size] == ends
+    }
 }
 
 // Leaves out the latest link between two dots, or returns none if they have none.
@@ -139,13 +178,19 @@ pub fn Network.without_link(self, a: Int, b: Int) -> Network? {
   connect(links, @is_drain)
 }
 
-pub fn Network.with_drain(self, dot: Size, is_drain: Bool) -> Network {
+// Makes an ordinary dot a drain, or a drain an ordinary dot.
+pub fn Network.switch_drain(edit self, dot: Size) {
   proved require dot < @size()
-  claim result.links == @links and result.is_drain == @is_drain.with_item_at(dot, is_drain)
+  claim @is_one_switch_after(old self, dot)
 
-  var marks = @is_drain
-  marks[dot] = is_drain
-  Network { links: @links, is_drain: marks, neighbors: @neighbors }
+  @is_drain[dot] = not @is_drain[dot]
+}
+
+pub spec fn Network.is_one_switch_after(self, before: Network, dot: Int) -> Bool {
+  0 <= dot < before.size()
+    and @is_drain == before.is_drain.with_item_at(dot, not before.is_drain[dot])
+    and @links == before.links
+    and @neighbors == before.neighbors
 }
 
 pub fn Network.drains(self) -> List<Int> {
