@@ -16,6 +16,21 @@ test "the same number of counters can settle or not, depending on where they are
   expect Game([3, 0, 0], ring(3), []).forecast() is :settles(_)
 }
 
+test "a ring settles with as many counters as it can hold at rest, but not with one more" {
+  var game = Game([5, 0, 0, 0, 0], ring(5), [])
+  expect game.forecast() == :settles(Outcome { piles: [1, 1, 1, 1, 1], firings: [3, 1, 0, 0, 1] })
+  game.add(0, 1)
+  expect game.forecast() == :forever
+  game.set_drain(2, true)
+  expect game.forecast() == :settles(Outcome { piles: [1, 1, 3, 1, 0], firings: [5, 2, 0, 1, 3] })
+}
+
+test "a dot with no links keeps any number of counters" {
+  expect Game([100], [], []).forecast() == :settles(Outcome { piles: [100], firings: [0] })
+  expect Game([100, 1, 0], [Link { a: 1, b: 2 }], [2]).forecast()
+    == :settles(Outcome { piles: [100, 0, 1], firings: [0, 1, 0] })
+}
+
 test "a drain only helps the piece that it's in" {
   expect Game([9, 0, 2, 1, 0], path(2) + ring(3, first: 2), [1]).forecast() == :forever
 }

@@ -5,7 +5,7 @@ set -eu
 stet build --lib c chips.stet -o dist/big
 
 # The sanitizers would add to what's being measured, so these are built as a caller's program is.
-for program in repeating growing; do
+for program in repeating growing forecasting; do
   cc -O2 -Wall -Wextra -Werror -iquote dist/big "hosts/c/$program.c" dist/big/chips_rt.c \
     dist/big/libchips.a -pthread -o "dist/big/$program"
   "dist/big/$program"
