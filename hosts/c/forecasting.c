@@ -30,7 +30,69 @@ static void test_crowded_ring(int count) {
   EXPECT(quick_forecast("The row and the ring with a pile of", count).kind == chips_Forecast_forever);
 }
 
+// Gives the dots new numbers: the same ones, the opposite order or a shuffle.
+static void renumber(void) {
+  static int numbers[MOST_DOTS];
+  static int64_t piles[MOST_DOTS];
+  int count = (int)drawing.dot_count, way = between(0, 2);
+  for (int dot = 0; dot < count; dot++) {
+    numbers[dot] = way == 0 ? dot : count - 1 - dot;
+    piles[dot] = drawing.piles[dot];
+  }
+
+  for (int dot = 0; way == 2 && dot < count; dot++) {
+    int other = between(0, dot), number = numbers[dot];
+    numbers[dot] = numbers[other];
+    numbers[other] = number;
+  }
+
+  for (int dot = 0; dot < count; dot++) drawing.piles[numbers[dot]] = piles[dot];
+  for (size_t at = 0; at < drawing.drain_count; at++) drawing.drains[at] = numbers[drawing.drains[at]];
+  for (size_t at = 0; at < drawing.link_count; at++) {
+    drawing.links[at] = (chips_Link){.a = numbers[drawing.links[at].a], .b = numbers[drawing.links[at].b]};
+  }
+}
+
+// Adds a long, thin piece with branches, loops and doubled links, and no drain. One dot gets just one
+// counter more than the piece can hold at rest, which is one fewer than its links for each dot.
+static void add_crowded_piece(void) {
+  int size = between(2000, 20000), first = add_dots(size, 0), link_ends = 0;
+  for (int at = 1; at < size; at++) {
+    for (int copies = between(1, 2); copies > 0; copies--) {
+      add_link(first + at, first + between(at > 3 ? at - 3 : 0, at - 1));
+      link_ends += 2;
+    }
+
+    if (between(0, 9) == 0) {
+      add_link(first + at, first + at);
+      link_ends += 1;
+    }
+  }
+
+  drawing.piles[first + between(0, size - 1)] = link_ends - size + 1;
+}
+
+// Adds some of the things that could hide a crowded piece, or hold up its forecast.
+static void add_distractions(void) {
+  if (between(0, 1)) add_dots(between(1, 50000), between(0, 5));
+  if (between(0, 1)) drawing.piles[add_ring(between(10000, 50000), 0)] = 9000;
+  if (between(0, 1)) {
+    int first = add_row(5000, 1000000);
+    add_drain(first);
+  }
+}
+
+static void test_drawn_crowd(int number) {
+  clear_drawing();
+  add_distractions();
+  add_crowded_piece();
+  add_distractions();
+  renumber();
+  EXPECT(quick_forecast("Crowded drawing", number).kind == chips_Forecast_forever);
+}
+
 int main(void) {
+  for (int number = 1; number <= 40; number++) test_drawn_crowd(number);
   test_crowded_ring(10001);
   test_crowded_ring(20000);
 }
