@@ -2,6 +2,7 @@
 // can take longer than a lifetime on a drawing of a few hundred dots.
 import ./lemmas
 import ./network { Network }
+import ./pieces { Pieces }
 import ./position { Position }
 import ./rules { Plan, all_reach_unfired, is_at_most, is_unavoidable, item, pile_after, settles }
 import ./tardos
@@ -30,16 +31,18 @@ pub fn of(network: Network, start: Position, carried: [Int]) -> Forecast fails O
   claim if start.is_endless() and has_countable_links(start.network) { succeeds }
   claim terminates
 
-  play_out(network, start, carried) catch overflow {
-    if not goes_on_forever(network, start) { fail overflow }
+  if start.is_settled(network) { return :settles(outcome_of(start)) }
+  pieces = Pieces(network)
+  play_out(network, pieces, start, carried) catch overflow {
+    if not goes_on_forever(network, pieces, start) { fail overflow }
     :forever
   }
 }
 
 // Decides whether a game is endless by playing with few counters, however many it has. Counters
 // that can reach a drain, or are on a dot with no links, always come to rest, so they're left out.
-fn goes_on_forever(network: Network, start: Position) -> Bool fails Overflow {
-  proved require start.is_on(network)
+fn goes_on_forever(network: Network, pieces: Pieces, start: Position) -> Bool fails Overflow {
+  proved require start.is_on(network) and start.is_on(pieces.network)
   claim if succeeds { result == start.is_endless() }
   claim if has_countable_links(start.network) { succeeds }
   claim never panics
@@ -48,12 +51,11 @@ fn goes_on_forever(network: Network, start: Position) -> Bool fails Overflow {
     network.is_drain[dot] or network.neighbors[dot].is_empty()
   })
 
-  spec sinks = never_fires
-  comes_to_rest = network.spread(never_fires)
+  comes_to_rest = pieces.spread(never_fires)
   trapped = start.restarted_without(comes_to_rest)
   proof trapping.only_piles_matter(start)
   proof trapping.only_trapped_counters_matter(
-    network, start.piles, trapped.piles, sinks, comes_to_rest,
+    network, start.piles, trapped.piles, never_fires, comes_to_rest,
   )
 
   // A dot at rest holds fewer counters than it has links, and each link has two ends.
@@ -62,13 +64,14 @@ fn goes_on_forever(network: Network, start: Position) -> Bool fails Overflow {
     return true
   }
 
-  play_out(network, trapped, trapped.firings) is :forever
+  play_out(network, pieces, trapped, trapped.firings) is :forever
 }
 
 // Plays on until the game settles, or every dot in some connected piece has fired. One of those has
 // to happen, since a dot that fired forever would make all of its neighbors do so too.
-fn play_out(network: Network, start: Position, carried: [Int]) -> Forecast fails Overflow {
-  proved require start.is_on(network) and carried == start.carried
+fn play_out(network: Network, pieces: Pieces, start: Position, carried: [Int]) -> Forecast
+    fails Overflow {
+  proved require start.is_on(network) and start.is_on(pieces.network) and carried == start.carried
   claim if succeeds { result.is_true_of(start) } else { is_beyond_counting(start) }
   claim if is_countable(start) { succeeds }
   claim terminates
@@ -90,7 +93,7 @@ fn play_out(network: Network, start: Position, carried: [Int]) -> Forecast fails
 
     // The answer can only change when a dot fires for the first time since the last change.
     unfired = now.unfired_count(carried)
-    if unfired != checked_when_unfired and has_whole_piece_fired(network, now, carried) {
+    if unfired != checked_when_unfired and has_whole_piece_fired(pieces, now, carried) {
       return :forever
     }
 
@@ -100,8 +103,10 @@ fn play_out(network: Network, start: Position, carried: [Int]) -> Forecast fails
     sweep(network, edit now)
   }
 
-  :settles(Outcome { piles: now.piles, firings: now.firings })
+  :settles(outcome_of(now))
 }
+
+fn outcome_of(take end: Position) -> Outcome { Outcome { piles: end.piles, firings: end.firings } }
 
 // Fires each dot in turn as often as its pile allows, so that a huge pile is spread in few sweeps.
 fn sweep(network: Network, edit now: Position) fails Overflow {
@@ -132,11 +137,11 @@ fn sweep(network: Network, edit now: Position) fails Overflow {
 // Returns whether some dot has no path to one that hasn't fired. Drains never fire, so that's a
 // piece with no drain, and one firing of each of its dots is a round trip. This is Tardos's test.
 // Firings from before the last change say nothing about the game since, so they don't count.
-fn has_whole_piece_fired(network: Network, now: Position, carried: [Int]) -> Bool {
-  proved require now.is_on(network) and carried == now.carried
+fn has_whole_piece_fired(pieces: Pieces, now: Position, carried: [Int]) -> Bool {
+  proved require now.is_on(pieces.network) and carried == now.carried
   claim if result { now.is_endless() } else { all_reach_unfired(now.network.links, now.recent) }
 
-  reaches_unfired = network.spread(now.unfired(carried))
+  reaches_unfired = pieces.spread(now.unfired(carried))
   dot = reaches_unfired.find(false) else return false
 
   spec trip = reaches_unfired.map(reaches => if reaches { 0 } else { 1 })

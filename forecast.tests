@@ -134,5 +134,6 @@ test "a forecast agrees with playing until the game settles or repeats" (
 test "trapped counters alone decide whether a game is endless" (sketch: Sketch) {
   table = sketch.table()
   network = Network(table.piles.size, table.links, table.drains)
-  expect goes_on_forever(network, Position(network, table.piles)) == (table.forecast() == :forever)
+  expect goes_on_forever(network, Pieces(network), Position(network, table.piles))
+    == (table.forecast() == :forever)
 }

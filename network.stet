@@ -211,62 +211,6 @@ pub spec fn Network.are_drains(self, dots: [Int]) -> Bool {
     and (every dot, is_drain in @is_drain { dots.has(dot) == is_drain })
 }
 
-// Marks every dot that has a path to one that's already marked.
-pub fn Network.spread(self, take marks: List<Bool>) -> List<Bool> {
-  proved require marks.size == @size()
-  claim result.size == @size() and every dot in 0..@size() {
-    if old marks[dot] { result[dot] }
-  }
-
-  claim every link in @links { result[link.a] == result[link.b] }
-  claim @is_within_reach(result, old marks)
-  claim terminates
-
-  var waiting = List<Size>()
-  for dot, is_marked in marks {
-    invariant every each in 0..dot {
-      if marks[each] { waiting.has(each) }
-    }
-
-    if is_marked { waiting.push(dot) }
-  }
-
-  while waiting.pop() is some(dot) {
-    decreases waiting.size + marks.count(is_marked => not is_marked)
-    invariant every each in 0..@size() { @is_spread_from(each, marks) or waiting.has(each) }
-    invariant @is_within_reach(marks, old marks) and every each in waiting { marks[each] }
-
-    spec left = waiting.size + marks.count(is_marked => not is_marked)
-    for at, neighbor in @neighbors[dot] {
-      invariant waiting.size + marks.count(is_marked => not is_marked) == left
-      invariant every each in 0..@size() {
-        each == dot or @is_spread_from(each, marks) or waiting.has(each)
-      }
-
-      invariant every each in @neighbors[dot][..at] { marks[each] }
-      invariant @is_within_reach(marks, old marks)
-        and marks[dot]
-        and every each in waiting { marks[each] }
-
-      if not marks[neighbor] {
-        prove links_between(@links, dot, neighbor) > 0
-        marks[neighbor] = true
-        waiting.push(neighbor)
-      }
-    }
-  }
-
-  prove every link in @links {
-    links_between(@links, link.a, link.b) > 0 and links_between(@links, link.b, link.a) > 0
-  }
-
-  marks
-}
-
-spec fn Network.is_spread_from(self, dot: Int, marks: [Bool]) -> Bool {
-  not marks[dot] or every neighbor in @neighbors[dot] { marks[neighbor] }
-}
-
 // Returns whether every mark has a path to one of `sources`, so that no closed region parts them.
 pub spec fn Network.is_within_reach(self, marks: [Bool], sources: [Bool]) -> Bool {
   every region: Region {

@@ -15,8 +15,3 @@ test "a link or a drain has to name a dot" {
   expect Network(2, [Link { a: 0, b: stray }], []) fails BadInput.no_such_dot(stray)
   expect Network(2, [], [stray]) fails BadInput.no_such_dot(stray)
 }
-
-test "marks spread along links, and no further" {
-  network = Network(5, [Link { a: 0, b: 1 }, Link { a: 2, b: 1 }, Link { a: 3, b: 4 }], [])
-  expect network.spread([false, false, true, false, false]) == [true, true, true, false, false]
-}
