@@ -4,7 +4,9 @@ import ./lemmas
 import ./network { Network }
 import ./pieces { Pieces }
 import ./position { Position }
-import ./rules { Plan, all_reach_unfired, is_at_most, is_unavoidable, item, pile_after, settles }
+import ./rules {
+  Plan, all_reach_unfired, is_at_most, is_unavoidable, item, link_count, pile_after, settles,
+}
 import ./tardos
 import ./trapping
 
@@ -22,7 +24,7 @@ pub type Forecast =
 // to the drawing or a drag, is more than that too.
 pub type Overflow = too_many_firings
 
-// Plays the game out if its counts fit. If they don't, it can still be seen to be endless.
+// Counts the counters in each piece, and if that doesn't decide the game, plays it out.
 // `carried` is how often each dot had fired by the last change.
 pub fn of(network: Network, start: Position, carried: [Int]) -> Forecast fails Overflow {
   proved require start.is_on(network) and carried == start.carried
@@ -33,18 +35,23 @@ pub fn of(network: Network, start: Position, carried: [Int]) -> Forecast fails O
 
   if start.is_settled(network) { return :settles(outcome_of(start)) }
   pieces = Pieces(network)
+  trapped = trapped_counters(network, pieces, start)
+  if has_crowded_piece(network, pieces, trapped) { return :forever }
+
   play_out(network, pieces, start, carried) catch overflow {
-    if not goes_on_forever(network, pieces, start) { fail overflow }
+    // The trapped counters are few by now, so their counts fit, and they may still be endless.
+    if play_out(network, pieces, trapped, trapped.firings) is not :forever { fail overflow }
     :forever
   }
 }
 
-// Decides whether a game is endless by playing with few counters, however many it has. Counters
-// that can reach a drain, or are on a dot with no links, always come to rest, so they're left out.
-fn goes_on_forever(network: Network, pieces: Pieces, start: Position) -> Bool fails Overflow {
+// Returns a new game with just the counters that decide whether this one is endless. Those that can
+// reach a drain, or are on a dot with no links, always come to rest, so they're left out.
+fn trapped_counters(network: Network, pieces: Pieces, start: Position) -> Position {
   proved require start.is_on(network) and start.is_on(pieces.network)
-  claim if succeeds { result == start.is_endless() }
-  claim if has_countable_links(start.network) { succeeds }
+  claim result.is_on(network) and result.is_fresh() and every count in result.firings { count == 0 }
+  claim result.is_endless() == start.is_endless()
+  claim trapping.are_trapped(network, pieces.leaders, result.piles)
   claim never panics
 
   never_fires = List.filled_by(network.size(), dot => {
@@ -58,13 +65,35 @@ fn goes_on_forever(network: Network, pieces: Pieces, start: Position) -> Bool fa
     network, start.piles, trapped.piles, never_fires, comes_to_rest,
   )
 
-  // A dot at rest holds fewer counters than it has links, and each link has two ends.
-  if trapped.total > 2 * network.links.size {
-    proof trapping.too_many_never_settle(network, trapped.piles, comes_to_rest)
-    return true
+  trapped
+}
+
+// Returns whether some piece has more trapped counters than its dots can hold at rest.
+fn has_crowded_piece(network: Network, pieces: Pieces, trapped: Position) -> Bool {
+  proved require trapped.is_on(network) and trapped.is_on(pieces.network) and trapped.is_fresh()
+  proved require trapping.are_trapped(network, pieces.leaders, trapped.piles)
+  claim if result { trapped.is_endless() } else { trapped.total <= 2 * network.links.size }
+  claim never panics
+
+  // Each piece's surplus is kept at its leader.
+  var surpluses = List.filled(network.size(), i128(0))
+  for dot, leader in pieces.leaders {
+    invariant surpluses.size == network.size() and every each, surplus in surpluses {
+      surplus == trapping.surplus(network.links, pieces.leaders, trapped.piles, each, dot)
+        and -dot * Int.max_value() <= surplus <= dot * Int.max_value()
+    }
+
+    invariant surpluses.sum()
+      >= trapped.piles[..dot].sum()
+        - range_list(0, dot).sum(each => link_count(network.links, each))
+
+    surpluses[leader] += trapped.piles[dot] - max(network.neighbors[dot].size - 1, 0)
   }
 
-  play_out(network, pieces, trapped, trapped.firings) is :forever
+  proof trapping.links_have_two_ends(network.links, network.size())
+  leader = surpluses.find_where(surplus => surplus > 0) else return false
+  proof trapping.too_many_never_settle(network, pieces.leaders, trapped.piles, leader)
+  true
 }
 
 // Plays on until the game settles, or every dot in some connected piece has fired. One of those has

@@ -134,6 +134,9 @@ test "a forecast agrees with playing until the game settles or repeats" (
 test "trapped counters alone decide whether a game is endless" (sketch: Sketch) {
   table = sketch.table()
   network = Network(table.piles.size, table.links, table.drains)
-  expect goes_on_forever(network, Pieces(network), Position(network, table.piles))
-    == (table.forecast() == :forever)
+  pieces = Pieces(network)
+  trapped = trapped_counters(network, pieces, Position(network, table.piles))
+  is_endless = table.forecast() == :forever
+  expect (play_out(network, pieces, trapped, trapped.firings) == :forever) == is_endless
+  expect is_endless or not has_crowded_piece(network, pieces, trapped)
 }

@@ -88,6 +88,10 @@ pub fn Pieces.spread(self, marks: [Bool]) -> List<Bool> {
   }
 
   claim every link in @network.links { result[link.a] == result[link.b] }
+  claim every dot, leader in @leaders {
+    every other in 0..dot { @leaders[other] != leader or result[other] == result[dot] }
+  }
+
   claim @network.is_within_reach(result, marks)
 
   var has_mark = List.filled(marks.size, false)

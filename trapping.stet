@@ -46,60 +46,115 @@ proof fn settles_from_here(now: Position, whole: Plan) {
   }
 }
 
-// Trapped counters can't settle if there are more of them than ends of links.
-pub proof fn too_many_never_settle(network: Network, trapped: [Int], marks: [Bool]) {
-  require trapped.size == network.size(), marks.size == trapped.size
-  require every link in network.links { marks[link.a] == marks[link.b] }
-  require every dot, is_marked in marks {
-    if is_marked { trapped[dot] == 0 } else { not never_fires(network, dot) }
-  }
-
-  require trapped.sum() > 2 * network.links.size
-
-  claim never_settles(network, trapped)
-
-  dots = range_list(0, marks.size)
-  prove every plan: Plan { not settles(network, trapped, plan.firings) } by {
-    if settles(network, trapped, plan.firings) {
-      room_is_limited(network.links, plan.firings, marks)
-      sum_le(dots, dot => item(trapped, dot), dot => room(network.links, plan.firings, marks, dot))
+// Returns whether no piece has both a counter and a dot that never fires. Dots are in the same
+// piece if they have the same leader.
+pub spec fn are_trapped(network: Network, leaders: [Size], piles: [Int]) -> Bool {
+  piles.size == leaders.size and every dot, pile in piles {
+    pile == 0 or every other, leader in leaders {
+      leader != leaders[dot] or not never_fires(network, other)
     }
   }
 }
 
-// Returns how many counters an unmarked dot could begin with, to end with one for each link.
-spec fn room(links: [Link], firings: [Int], marks: [Bool], dot: Int) -> Int {
-  if marks.get(dot) == false {
-    link_count(links, dot) - links.sum(link => gain(link, firings, dot))
+// Returns how many more counters a piece has than it can hold at rest, on its dots before `end`. A
+// dot at rest holds fewer counters than it has links.
+pub spec fn surplus(links: [Link], leaders: [Size], piles: [Int], leader: Int, end: Int) -> Int {
+  range_list(0, end).sum(dot => dot_surplus(links, leaders, piles, leader, dot))
+}
+
+spec fn dot_surplus(links: [Link], leaders: [Size], piles: [Int], leader: Int, dot: Int) -> Int {
+  if is_in(leaders, leader, dot) {
+    item(piles, dot) - max(link_count(links, dot) - 1, 0)
   } else {
     0
   }
 }
 
-// What one end of a link gains, the other loses.
-proof fn room_is_limited(links: [Link], firings: [Int], marks: [Bool]) {
-  spec dots = range_list(0, marks.size)
+spec fn is_in(leaders: [Size], leader: Int, dot: Int) -> Bool {
+  0 <= dot < leaders.size and leaders[dot] == leader
+}
 
-  require every link in links {
-    0 <= link.a < marks.size and 0 <= link.b < marks.size and marks[link.a] == marks[link.b]
+pub proof fn too_many_never_settle(network: Network, leaders: [Size], piles: [Int], leader: Int) {
+  spec links = network.links
+
+  require leaders.size == network.size(), are_trapped(network, leaders, piles)
+  require every link in links { leaders[link.a] == leaders[link.b] }
+  require surplus(links, leaders, piles, leader, leaders.size) > 0
+
+  claim never_settles(network, piles)
+
+  dots = range_list(0, leaders.size)
+  prove any dot in dots { dot_surplus(links, leaders, piles, leader, dot) > 0 }
+  prove every dot in dots {
+    not is_in(leaders, leader, dot) or not never_fires(network, dot)
   }
 
-  claim dots.sum(dot => room(links, firings, marks, dot)) <= 2 * links.size
+  prove every plan: Plan { not settles(network, piles, plan.firings) } by {
+    if settles(network, piles, plan.firings) {
+      piece_loses_nothing(links, plan.firings, leaders, leader)
+      sum_le(
+        dots,
+        dot => dot_surplus(links, leaders, piles, leader, dot),
+        dot => loss(links, plan.firings, leaders, leader, dot),
+      )
+    }
+  }
+}
+
+// Returns how many counters a dot is down by, if it's in this piece.
+spec fn loss(links: [Link], firings: [Int], leaders: [Size], leader: Int, dot: Int) -> Int {
+  if is_in(leaders, leader, dot) { -links.sum(link => gain(link, firings, dot)) } else { 0 }
+}
+
+// What one end of a link loses, the other gains.
+proof fn piece_loses_nothing(links: [Link], firings: [Int], leaders: [Size], leader: Int) {
+  spec dots = range_list(0, leaders.size)
+
+  require every link in links {
+    0 <= link.a < leaders.size and 0 <= link.b < leaders.size and leaders[link.a] == leaders[link.b]
+  }
+
+  claim dots.sum(dot => loss(links, firings, leaders, leader, dot)) == 0
 
   if links.last() is some(link) {
     rest = links[..links.size - 1]
-    room_is_limited(rest, firings, marks)
+    piece_loses_nothing(rest, firings, leaders, leader)
     sum_differs_at(
       dots,
       link.a,
-      dot => room(rest, firings, marks, dot),
-      dot => room(if dot == link.a { links } else { rest }, firings, marks, dot),
+      dot => loss(rest, firings, leaders, leader, dot),
+      dot => loss(if dot == link.a { links } else { rest }, firings, leaders, leader, dot),
     )
     sum_differs_at(
       dots,
       link.b,
-      dot => room(if dot == link.a { links } else { rest }, firings, marks, dot),
-      dot => room(links, firings, marks, dot),
+      dot => loss(if dot == link.a { links } else { rest }, firings, leaders, leader, dot),
+      dot => loss(links, firings, leaders, leader, dot),
+    )
+  }
+}
+
+pub proof fn links_have_two_ends(links: [Link], dot_count: Int) {
+  spec dots = range_list(0, dot_count)
+
+  require every link in links { 0 <= link.a < dot_count and 0 <= link.b < dot_count }
+
+  claim dots.sum(dot => link_count(links, dot)) <= 2 * links.size
+
+  if links.last() is some(link) {
+    rest = links[..links.size - 1]
+    links_have_two_ends(rest, dot_count)
+    sum_differs_at(
+      dots,
+      link.a,
+      dot => link_count(rest, dot),
+      dot => link_count(if dot == link.a { links } else { rest }, dot),
+    )
+    sum_differs_at(
+      dots,
+      link.b,
+      dot => link_count(if dot == link.a { links } else { rest }, dot),
+      dot => link_count(links, dot),
     )
   }
 }
