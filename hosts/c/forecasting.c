@@ -30,6 +30,19 @@ static void test_crowded_ring(int count) {
   EXPECT(quick_forecast("The row and the ring with a pile of", count).kind == chips_Forecast_forever);
 }
 
+static void test_long_row(int extra) {
+  clear_drawing();
+  add_long_row(extra);
+  chips_Forecast forecast = quick_forecast("The row with one more on dot", extra);
+  EXPECT(forecast.kind == chips_Forecast_settles);
+  for (int dot = 0; dot < ROW; dot++) {
+    EXPECT(forecast.settles.firings.data[dot] == (0 < dot && dot < ROW - 1));
+    EXPECT(forecast.settles.piles.data[dot] == (dot != ROW - 1 - extra));
+  }
+
+  chips_drop_Forecast(&forecast);
+}
+
 // Gives the dots new numbers: the same ones, the opposite order or a shuffle.
 static void renumber(void) {
   static int numbers[MOST_DOTS];
@@ -95,4 +108,6 @@ int main(void) {
   for (int number = 1; number <= 40; number++) test_drawn_crowd(number);
   test_crowded_ring(10001);
   test_crowded_ring(20000);
+  test_long_row(1);
+  test_long_row(ROW - 2);
 }
