@@ -66,23 +66,38 @@ static void renumber(void) {
   }
 }
 
-// Adds a long, thin piece with branches, loops and doubled links, and no drain. One dot gets just one
-// counter more than the piece can hold at rest, which is one fewer than its links for each dot.
-static void add_crowded_piece(void) {
-  int size = between(2000, 20000), first = add_dots(size, 0), link_ends = 0;
+// Adds a long, thin piece with branches, loops and doubled links, and no drain. Each dot holds all that
+// it can at rest, which is one counter fewer than it has links.
+static int add_full_piece(int size) {
+  int first = add_dots(size, -1);
+  size_t first_link = drawing.link_count;
   for (int at = 1; at < size; at++) {
     for (int copies = between(1, 2); copies > 0; copies--) {
       add_link(first + at, first + between(at > 3 ? at - 3 : 0, at - 1));
-      link_ends += 2;
     }
 
-    if (between(0, 9) == 0) {
-      add_link(first + at, first + at);
-      link_ends += 1;
-    }
+    if (between(0, 9) == 0) add_link(first + at, first + at);
   }
 
-  drawing.piles[first + between(0, size - 1)] = link_ends - size + 1;
+  for (size_t at = first_link; at < drawing.link_count; at++) {
+    chips_Link link = drawing.links[at];
+    drawing.piles[link.a]++;
+    if (link.b != link.a) drawing.piles[link.b]++;
+  }
+
+  return first;
+}
+
+// One dot gets all of a full piece's counters, and just one more.
+static void add_crowded_piece(void) {
+  int size = between(2000, 20000), first = add_full_piece(size);
+  int64_t count = 1;
+  for (int dot = first; dot < first + size; dot++) {
+    count += drawing.piles[dot];
+    drawing.piles[dot] = 0;
+  }
+
+  drawing.piles[first + between(0, size - 1)] = count;
 }
 
 // Adds some of the things that could hide a crowded piece, or hold up its forecast.
@@ -104,7 +119,40 @@ static void test_drawn_crowd(int number) {
   EXPECT(quick_forecast("Crowded drawing", number).kind == chips_Forecast_forever);
 }
 
+// A forecast's time goes by its firings, and not by the numbering. Each dot here fires once: a full
+// piece gets a link to a drain, and two counters beside it, one to fill the dot again and one to fire it.
+static void test_drawn_avalanche(int number) {
+  clear_drawing();
+  add_dots(between(0, 50000), between(0, 5));
+  int size = between(100000, 200000), first = add_full_piece(size);
+  int drain = add_dots(1, 0), start = first + between(0, size - 1);
+  add_drain(drain);
+  add_link(start, drain);
+  drawing.piles[start] += 2;
+  renumber();
+
+  chips_Forecast forecast = quick_forecast("Drawn avalanche", number);
+  EXPECT(forecast.kind == chips_Forecast_settles);
+  int fired_once = 0;
+  for (size_t dot = 0; dot < drawing.dot_count; dot++) fired_once += forecast.settles.firings.data[dot] == 1;
+  EXPECT(fired_once == size);
+  chips_drop_Forecast(&forecast);
+}
+
+// A pulse runs around this ring forever, though the ring has room for all of its counters.
+static void test_drawn_pulse(int number) {
+  clear_drawing();
+  int size = between(100000, 200000), at = between(1, size - 2);
+  add_ring(size, 1);
+  drawing.piles[at] = 2;
+  drawing.piles[between(0, 1) ? at - 1 : at + 1] = 0;
+  renumber();
+  EXPECT(quick_forecast("Drawn pulse", number).kind == chips_Forecast_forever);
+}
+
 int main(void) {
+  for (int number = 1; number <= 20; number++) test_drawn_avalanche(number);
+  for (int number = 1; number <= 20; number++) test_drawn_pulse(number);
   for (int number = 1; number <= 40; number++) test_drawn_crowd(number);
   test_crowded_ring(10001);
   test_crowded_ring(20000);
