@@ -24,6 +24,10 @@ pub type Forecast =
 // to the drawing or a drag, is more than that too.
 pub type Overflow = too_many_firings
 
+// A sweep that fires fewer than one in this many dots has spent most of its time passing over the
+// rest.
+const dots_worth_a_firing = 16
+
 // Counts the counters in each piece, and if that doesn't decide the game, plays it out.
 // `carried` is how often each dot had fired by the last change.
 pub fn of(network: Network, start: Position, carried: [Int]) -> Forecast fails Overflow {
@@ -129,7 +133,8 @@ fn play_out(network: Network, pieces: Pieces, start: Position, carried: [Int]) -
     checked_when_unfired = unfired
     spec checked = now.recent
     proof tardos.counts_are_bounded(now.network.links, now.placed, now.recent)
-    sweep(network, edit now)
+    fired = sweep(network, edit now)
+    if fired < now.piles.size / dots_worth_a_firing { follow(network, edit now) }
   }
 
   :settles(outcome_of(now))
@@ -138,7 +143,8 @@ fn play_out(network: Network, pieces: Pieces, start: Position, carried: [Int]) -
 fn outcome_of(take end: Position) -> Outcome { Outcome { piles: end.piles, firings: end.firings } }
 
 // Fires each dot in turn as often as its pile allows, so that a huge pile is spread in few sweeps.
-fn sweep(network: Network, edit now: Position) fails Overflow {
+// Returns how many dots fired.
+fn sweep(network: Network, edit now: Position) -> Size fails Overflow {
   proved require now.is_on(network)
   claim now.has_same_start(old now)
   claim if fails { is_beyond_counting(now) }
@@ -150,7 +156,9 @@ fn sweep(network: Network, edit now: Position) fails Overflow {
   claim if succeeds and not (old now).is_at_rest() { now.firings.sum() > old now.firings.sum() }
   claim never panics
 
+  var fired: Size = 0
   for dot in 0..now.piles.size {
+    invariant fired <= dot
     invariant every later in dot..now.piles.size { now.firings[later] == old now.firings[later] }
     invariant now.firings.sum() > old now.firings.sum()
       or (identical(now, old now) and every earlier in 0..dot { not now.is_ready(earlier) })
@@ -160,6 +168,62 @@ fn sweep(network: Network, edit now: Position) fails Overflow {
     proof lemmas.legal_firing_is_unavoidable(now.network, now.placed, now.recent, dot, times)
     if times > Int.max_value() - now.firings[dot] { fail :too_many_firings }
     now.fire(network, dot, times)
+    fired += 1
+  }
+
+  fired
+}
+
+// Follows the counters from dot to dot, whichever way they're numbered. A sweep looks at every dot,
+// and only takes an avalanche one step if it runs against their order. This stops after about as
+// much work as a sweep, so that it never holds up for long a game that sweeps would soon decide.
+fn follow(network: Network, edit now: Position) {
+  proved require now.is_on(network)
+  claim now.has_same_start(old now)
+  claim is_at_most(old now.firings, now.firings) and now.firings.sum() >= old now.firings.sum()
+  claim never panics
+
+  // The dots from `next` on are waiting to fire, and `is_waiting` keeps one from being there twice.
+  var queue = now.ready_dots(network), next: Size = 0, work_left: Int = network.size()
+  var is_waiting = List.filled(network.size(), false)
+  for at, dot in queue {
+    invariant is_waiting.size == network.size() and every each in 0..at { is_waiting[queue[each]] }
+
+    is_waiting[dot] = true
+  }
+
+  while work_left > 0 and next < queue.size {
+    invariant now.has_same_start(old now) and are_waiting(now, queue, next, is_waiting)
+    invariant is_at_most(old now.firings, now.firings)
+      and now.firings.sum() >= old now.firings.sum()
+    decreases work_left
+
+    dot = queue[next]
+    neighbors = network.neighbors[dot]
+    times = now.piles[dot] / neighbors.size
+    if times > Int.max_value() - now.firings[dot] { return }  // The next sweep reports this.
+
+    now.fire(network, dot, times)
+    next += 1
+    is_waiting[dot] = false
+    work_left -= neighbors.size
+    for neighbor in neighbors {
+      invariant are_waiting(now, queue, next, is_waiting)
+
+      if not is_waiting[neighbor] and now.refusal(network, neighbor) is none {
+        is_waiting[neighbor] = true
+        queue.push(neighbor)
+      }
+    }
+  }
+}
+
+// A dot that's ready stays ready until it fires.
+spec fn are_waiting(now: Position, queue: [Int], next: Int, is_waiting: [Bool]) -> Bool {
+  is_waiting.size == now.piles.size and 0 <= next <= queue.size and every at in next..queue.size {
+    now.is_ready(queue[at])
+      and is_waiting[queue[at]]
+      and every earlier in next..at { queue[earlier] != queue[at] }
   }
 }
 

@@ -131,6 +131,28 @@ test "a forecast agrees with playing until the game settles or repeats" (
   expect game.forecast() == table.forecast()
 }
 
+// Lone dots make each sweep look idle, so that the forecast follows the counters between sweeps.
+const lone_dots = List.filled(200, 0)
+
+test "a forecast that follows the counters agrees with playing the game" (sketch: Sketch) {
+  table = sketch.table()
+  expected: Forecast = match table.forecast() {
+    :settles(end) =>
+      :settles(Outcome { piles: end.piles + lone_dots, firings: end.firings + lone_dots })
+    :forever => :forever
+  }
+
+  expect Game(table.piles + lone_dots, table.links, table.drains).forecast() == expected
+}
+
+test "counts that overflow as the counters are followed are reported, unless the game is endless" {
+  huge = Int.max_value() - 3
+  links = path(3) + ring(3, first: 3)
+  expect Game([huge, 0, 0, 0, 1, 2] + lone_dots, links, [2]).forecast() == :forever
+  expect Game([huge, 0, 0, 0, 0, 3] + lone_dots, links, [2])
+    .forecast() fails Overflow.too_many_firings
+}
+
 test "trapped counters alone decide whether a game is endless" (sketch: Sketch) {
   table = sketch.table()
   network = Network(table.piles.size, table.links, table.drains)
