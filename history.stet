@@ -18,9 +18,9 @@ pub type History {
 
 type Entry { fingerprint: u64, previous: Size }
 
-// The table grows when its chains are this long on average. Long chains keep it small enough to
-// stay in the processor's cache.
-const chain_length = 16
+// The table grows when its chains are this long on average. Shorter chains would make a question
+// faster, but every move slower, since less of the table would stay in the processor's cache.
+const chain_length = 8
 
 pub fn History.new() -> History {
   claim result.positions.is_empty()
