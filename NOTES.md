@@ -1,13 +1,13 @@
 # Notes
 ## Open questions about the spec
-- Can a position repeat one from before a drag? The ticket doesn't say. For now it can't, as with added counters and changes to the drawing. A repeat tells the leader that the game never settles, and a counter that's dragged away and back would say that of a game that has settled, against rule 4.
+None.
 
 ## What must always hold
 1. A dot fires only when it holds at least one counter for each of its links, and then it sends one along each. A drain never fires.
 2. No counter appears or vanishes. Each one that was put down is on a dot, or was swallowed by a drain.
 3. If a game settles, every legal firing order gives the same final piles and the same firing counts.
 4. We're never told that a game goes on forever when it could settle, or that it settles when it can't.
-5. Undo puts back the drawing, the numbering, the piles and the counts exactly, and a move that's refused changes nothing.
+5. Undo puts back the drawing, the numbering, the piles and the counts exactly, and never needs memory. A move that's refused changes nothing.
 6. The reason that's given for a refusal is true.
 7. Every call ends. A forecast recognizes every endless game, and only fails for one that settles with a firing count past 2^63 - 1.
 8. The piles, firings and links that a C caller was lent last until the next move or undo.
@@ -15,6 +15,7 @@
 10. Changing the drawing never makes, loses or moves a counter, and never alters a remaining dot's firing count.
 11. After any changes or drags, the game plays on just as a new game with that drawing and those piles would, apart from the earlier firing counts and what can be undone.
 12. A drag never makes or loses a counter, and alters only the two piles that it names.
+13. A repeat is reported exactly when a move since the last drag or change began with the same piles, and it's the latest such move, also after undo.
 
 ## Other rules
 - A dot with no links never fires, and keeps its counters.
@@ -24,10 +25,22 @@
 - A drain is refused as `drain`, even if it has no links. Any other dot with no links is refused as `no_links`, whatever it holds.
 - If several things are wrong with a new game's drawing or with counters, the failure names just one of them.
 - Undo takes back one call that added or dragged counters, fired something or changed the drawing, all in one sequence. A call that did none of those isn't a move. There's no redo.
-- A whole avalanche is one move. The piles in the middle of a finished one aren't positions, so nothing later repeats them.
+- A whole avalanche is one move.
 - Nothing repeats across added counters, even if the drains have swallowed as many as were added.
-- A forecast has no limit on its work.
 - In a comparison, a child's mistake isn't an error. That order is played up to the mistake, and compared as it stands there.
+
+### Settled by the owner
+- A position never repeats one from before a drag, even if the counters have been dragged back. Undoing the drag makes the earlier positions count again.
+- The piles in the middle of a finished avalanche aren't positions, even if it ended in a repeat, so nothing later repeats them.
+- Undo history can't be trimmed.
+- Running out of memory in a heap loses the game, even during a question.
+- A forecast has no limit on its work.
+
+### Big games
+- Asking for a repeat mustn't slow down as a game gets longer, or depend on where the counters are.
+- Adding a dot, drawing a link and setting a drain each keep only a little for undo, however large the drawing is. Erasing may keep a copy of it.
+- If a connected piece has links, no drain, and more counters than its dots can hold at rest, the forecast says `forever` at once, whatever else is in the drawing.
+- A forecast mustn't be much slower for the same game with its dots numbered another way.
 
 ### Changing the drawing
 - Each change is one move, and fires nothing.
@@ -52,5 +65,4 @@
   3. `drain`, if the dot dragged from is one.
   4. `short_by`, with how many counters that dot lacks.
 - If none fits, then dragging no counters, or from a dot to itself, succeeds and isn't a move.
-- A position never repeats one from before a drag, even if the counters have been dragged back. Undoing the drag makes the earlier positions count again.
 - The memory that a drag keeps for undo mustn't grow with the number of links. A game in which nothing is dragged mustn't be slowed by any of this.

@@ -59,24 +59,33 @@ Bad dots and counts come back as failures. Counters, and each dot's firings, can
 ### Dragging counters
 A drag is one move, and fires nothing. The two dots needn't be linked, and firing counts carry on through it. A drain swallows what's dragged onto it, and nothing can be dragged off one. A drag that's refused gives a `chips_BadDrag`, which is the first that fits of `no_such_dot`, `negative_count`, `drain` and `short_by`. If none fits, dragging no counters, or from a dot to itself, succeeds and isn't a move.
 
-Each drag keeps 24 bytes a dot for undo, and a few hundred bytes besides, however many links there are. A thousand drags on 400 dots took 2 ms and 10 MB.
+A drag keeps at most 300 bytes for undo, however large the drawing is.
 
 ### Changing the drawing
 Each change is one move, and fires nothing. Piles and firing counts carry on through it. A change that's refused gives a `chips_BadChange`, which is `no_such_dot`, `no_such_link` or `holds_counters`. [NOTES.md](NOTES.md) has the exact rules.
 
-Each change keeps a whole copy of the drawing, until it's undone or the game is freed. That costs up to about 100 bytes a dot and 50 bytes a link, and a few hundred bytes besides. Undo itself never needs memory.
+Adding a dot, drawing a link or setting a drain keeps at most 300 bytes for undo, however large the drawing is. A drawing that grows also takes spare room, of up to about 100 bytes a dot and 50 bytes a link in all. Drawing a 101 by 101 grid in 30,801 moves took 1 ms and 3 MB.
 
-| 400 dots | One change | A thousand changes |
+Each erasure keeps a whole copy of the drawing, until it's undone or the game is freed. That costs up to about 120 bytes a dot and 64 bytes a link, and a few hundred bytes besides. Undo itself never needs memory.
+
+| 400 dots | One erasure | A thousand erasures |
 |-|-|-|
-| In a grid, with 760 links | 0.02 ms and 52 KB | 52 MB |
-| Each joined to every other, with 79,800 links | 1 ms and 3 MB | 3 GB |
+| In a grid, with 760 links | 0.03 ms and 50 to 70 KB | 50 to 70 MB |
+| Each joined to every other, with 79,800 links | 1 ms and 3 to 4 MB | 3 to 4 GB |
 
 ### Long games
-Each move that isn't a drag or a change keeps 16 bytes a dot for undo, and each wave takes about as much while an avalanche runs. So take a long avalanche a few hundred waves at a time. Even a small drawing needs that limit: seven rings with 60 dots in all can go a million waves, and use over 1 GB, before they repeat.
+Each move that isn't a drag or a change keeps 16 bytes a dot for undo, and at most 300 bytes besides, and that history can't be trimmed. Each wave takes about as much while an avalanche runs. So take a long avalanche a few hundred waves at a time. Even a small drawing needs that limit: seven rings with 60 dots in all can go a million waves, and use over 1 GB, before they repeat.
 
 An avalanche only looks for repeats among its own waves, so with a cycle that's longer than `max_waves`, every call ends as `unfinished`. Ask `repeats` between the calls, which finds the cycle in the end, or ask `forecast` first, which doesn't wait for it.
 
-20,000 counters in the middle of a 101 by 101 grid take 17,124 waves, which ran in about 2 s and 50 MB, and were forecast in 0.3 s. A forecast can't be interrupted, and is slower where counters have far to go. A million of them took 11 s in a row of 1,000 dots with a drain at one end, and 20,000 took 87 s in a ring of 10,000 dots.
+`repeats` takes about as long as a move, or less, however long the game is. Taking those seven rings 256 waves at a time took 34 s to find a repeat, of which the 255,255 questions took 0.3 s.
+
+20,000 counters in the middle of a 101 by 101 grid take 17,124 waves, which ran in about 2 s and 50 MB, 200 at a time. With a move for each wave, and `repeats` after each, they take about 3 s and 2.8 GB.
+
+### How long a forecast takes
+If a connected piece has links, no drain, and more counters than its dots can hold at rest, the forecast says `forever` at once. Otherwise it plays the game, and its time goes by how many firings that takes, however the dots are numbered. The grid above was forecast in 0.1 s.
+
+**Even a few hundred dots can take minutes,** if counters have far to go, since a forecast has no limit on its work and can't be interrupted. Join dots 0 to 199 each to every other, and put 199 to 399 in a row, with a drain at 399. With 100,000 counters on dot 0, the forecast took about two minutes. A million counters in a row of 1,000 dots with a drain at one end took 14 s.
 
 ### If memory runs out
 That aborts the process, unless the call is inside `chips_TRY(heap, call)`, which then gives `chips_OUT_OF_MEMORY`. Your program survives, but the game may not, so keep your own copy of the drawing and the piles if you'd want to begin again from them.
@@ -97,7 +106,7 @@ These hold for every network and every sequence of calls. Where one says how a g
 - **Drags.** One pile goes down by the number dragged, and the other goes up by it. Every other pile, the total, the firing counts and the drawing stay as they are. A drag that isn't refused is one move, unless it's of no counters or from a dot to itself, and then it changes nothing.
 - **Changes.** Each does just what was asked to the links, their order, the drains and the numbering. Every remaining dot keeps its pile and its firing count, a new dot has neither, and only an empty dot is erased. `drains` lists just the drains, in increasing order.
 - **A changed game plays as a new one would.** All of these rules go by the drawing as it is now. Just after a drag or a change, the forecast is that of a new game with the same drawing and piles, but with the earlier firings added to its counts. The one exception is where either fails as `too_many_firings`.
-- **Undo** restores the whole game, with its drawing, as it was before the last move, and a move that's refused changes nothing. `move_count` goes up by one with each move, and down by one with each undo.
+- **Undo** restores the drawing, the numbering, the piles, the counts and what can be undone next, as they were before the last move, and never allocates memory. A move that's refused changes nothing. `move_count` goes up by one with each move, and down by one with each undo.
 - **Reasons are true.** `fire` and a comparison give the one reason that fits a dot, and `short_by` is exactly what it lacks. `new`, `add` and the changes accept all valid input, and otherwise name something that's really wrong. A change names a number that isn't a dot before any other reason. A drag is refused only if one of its four reasons fits, and then for the first, with the right number.
 - **Reports are true.** An avalanche's waves follow from each other by the rules, and its counts and its ending match them. It stops as soon as it comes back to piles that it has had in that same call. A comparison plays each order exactly as far as it's legal, and its piles, counts and agreement match that.
 - **Every call ends,** with no index out of range and no sum overflowing. Each firing checks that the dot's count stays within 2^63 - 1. A move that took it further would panic, which ends your program unless the call is inside `chips_TRY`. There's no other panic.
@@ -105,15 +114,16 @@ These hold for every network and every sequence of calls. Where one says how a g
 The proofs are about the Stet source, and stop at the C interface. They suppose that there's enough memory, and don't say how long a call takes.
 
 ## What's only tested
-- How fast `forecast` is. The tests give it piles of up to 2^63 - 1 on small drawings, and 20,000 counters on a large one.
-- The time and memory that changes take. hosts/c/redrawing.c makes a thousand on the grid above, and the other drawing was measured by hand.
-- That the memory a drag keeps doesn't grow with the links. hosts/c/dragging.c compares 400 dots with no links and with 79,800. Its time was measured by hand.
+- How fast `forecast` is. The tests give it piles of up to 2^63 - 1 on small drawings, and 20,000 counters on a large one. hosts/c/forecasting.c allows a second each for crowded pieces and long avalanches, drawn at random and numbered in several ways.
+- How fast `repeats` is, which hosts/c/repeating.c asks after each move of some long games. The seven rings were timed by hand.
+- The time and memory that changes take. hosts/c/growing.c draws the 101 by 101 grid, and weighs changes to drawings that are made at random. hosts/c/redrawing.c makes a thousand on the grid of 400 dots, with erasures among them, and the other drawing was measured by hand.
+- That a drag keeps little memory. hosts/c/dragging.c compares 400 dots with no links and with 79,800.
 - That an avalanche taken in pieces comes to an end, if you ask `repeats` between them.
-- The C interface, which the programs in hosts/c and the sample above call under the address and undefined-behavior sanitizers. Those watch the C code and the blocks that the library allocates, but not the library's own reads and writes.
+- The C interface, which the programs in hosts/c and the sample above call. All but the three big ones in test/big_games.sh run under the address and undefined-behavior sanitizers. Those watch the C code and the blocks that the library allocates, but not the library's own reads and writes.
 - That the lent piles, firings and links last through refused calls, calls that do nothing and questions (hosts/c/lending.c).
-- What's left after memory runs out. hosts/c/memory.c fails each allocation of each call in turn on one small game, with a heap and without, and undoes a drag and each kind of change with no memory left.
+- What's left after memory runs out. hosts/c/memory.c fails each allocation of each call in turn on one small game, with a heap and without, and undoes a drag and each kind of change with no memory left, also after a question has run out of it.
 
 Generated games also check the library against a plain model, in model.tests. They mix adds, drags, firings, waves, avalanches, changes, undos, forecasts and comparisons, with mistakes among them, and check `repeats` and the drawing after each. Others, in changes.tests, play a game beside a new one after each change or drag.
 
 ## Where things are
-chips.stet has the exports and undo. network.stet holds the drawing and makes its changes, and position.stet moves the counters and carries them through a change. avalanche.stet, forecast.stet and comparison.stet build on those. rules.stet states the rules for the proofs, lemmas.stet, tardos.stet and trapping.stet have the mathematics, and proved.stet has the laws about several calls. [NOTES.md](NOTES.md) has the choices made where the spec is silent.
+chips.stet has the exports. network.stet holds the drawing and makes its changes, pieces.stet finds its connected pieces, and position.stet moves the counters and carries them through a change. For undo, history.stet keeps the earlier positions and finds repeats among them, and changes.stet takes back drags and changes. avalanche.stet, forecast.stet and comparison.stet build on those. rules.stet states the rules for the proofs, lemmas.stet, tardos.stet and trapping.stet have the mathematics, and proved.stet has the laws about several calls. [NOTES.md](NOTES.md) has the choices made where the spec is silent.

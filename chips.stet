@@ -446,8 +446,7 @@ pub fn Game.changed_at(self) -> Size {
 
 pub spec fn Game.has_dot(self, dot: Int) -> Bool { 0 <= dot < @piles().size }
 
-// This compares all but the history's hash table, which undo doesn't shrink and no answer depends
-// on.
+// This leaves out the history's hash table, which undo doesn't shrink and no answer depends on.
 pub spec fn Game.is_same_as(self, other: Game) -> Bool {
   identical(@network, other.network)
     and identical(@now, other.now)

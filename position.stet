@@ -85,11 +85,10 @@ pub fn Position.new(network: Network, piles: [Int]) -> Position fails BadInput {
   proved require piles.size == network.size()
   claim succeeds == ((every pile in piles { pile >= 0 }) and piles.sum() <= Int.max_value())
   claim if succeeds {
-    result.is_on(network) and result.piles == piles and result.is_fresh()
-  }
-
-  claim if succeeds {
-    every count in result.firings { count == 0 }
+    result.is_on(network)
+      and result.piles == piles
+      and result.is_fresh()
+      and every count in result.firings { count == 0 }
   }
 
   if piles.first_where(pile => pile < 0) is some(pile) { fail :negative_count(pile) }

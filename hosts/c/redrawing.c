@@ -5,8 +5,8 @@
 
 enum { SIDE = 20, DOT_COUNT = SIDE * SIDE, LINK_COUNT = 2 * SIDE * (SIDE - 1), CHANGES = 1000 };
 
-// README.md gives these as the most that a change costs.
-enum { BYTES_A_DOT = 100, BYTES_A_LINK = 50 };
+// README.md gives these as the most that an erasure costs. Two in five of the changes are erasures.
+enum { BYTES_A_DOT = 120, BYTES_A_LINK = 64, ERASURES = CHANGES * 2 / 5 };
 
 static int64_t piles[DOT_COUNT];
 static chips_Link links[LINK_COUNT];
@@ -58,6 +58,6 @@ static void play(void) {
 }
 
 int main(void) {
-  chips_Heap heap = {.limit = CHANGES * (DOT_COUNT * BYTES_A_DOT + LINK_COUNT * BYTES_A_LINK)};
+  chips_Heap heap = {.limit = ERASURES * (DOT_COUNT * BYTES_A_DOT + LINK_COUNT * BYTES_A_LINK)};
   EXPECT(chips_TRY(&heap, play()) == chips_RETURNED);
 }
