@@ -33,11 +33,7 @@ pub fn History.push(edit self, take position: Position) {
 
   if @entries.size >= chain_length * @buckets.size {
     @buckets = List.filled(4 * @buckets.size, 0)
-    for at in 0..@entries.size {
-      invariant are_chained(@entries, @buckets, at)
-
-      chain(edit @entries, edit @buckets, at)
-    }
+    for at in 0..@entries.size { chain(edit @entries, edit @buckets, at) }
   }
 
   @entries.push(Entry { fingerprint: fingerprint_of(position.piles), previous: 0 })
@@ -71,10 +67,11 @@ pub fn History.find(self, piles: [Int], first: Size) -> Size? {
   bucket = bucket_of(fingerprint, @buckets.size)
   var number = @buckets[bucket]
   while number > first {
-    invariant number <= @entries.size
     invariant number == 0 or bucket_of(@entries[number - 1].fingerprint, @buckets.size) == bucket
-    invariant every later in number..@positions.size { @positions[later].piles != piles }
     decreases number
+
+    // Equal piles are in the same bucket, so the chain skips none of them.
+    invariant every later in number..@positions.size { @positions[later].piles != piles }
 
     at = number - 1
     if @entries[at].fingerprint == fingerprint and @positions[at].piles == piles { return at }

@@ -84,11 +84,6 @@ pub proof fn too_many_never_settle(network: Network, leaders: [Size], piles: [In
   claim never_settles(network, piles)
 
   dots = range_list(0, leaders.size)
-  prove any dot in dots { dot_surplus(links, leaders, piles, leader, dot) > 0 }
-  prove every dot in dots {
-    not is_in(leaders, leader, dot) or not never_fires(network, dot)
-  }
-
   prove every plan: Plan { not settles(network, piles, plan.firings) } by {
     if settles(network, piles, plan.firings) {
       piece_loses_nothing(links, plan.firings, leaders, leader)
