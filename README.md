@@ -62,7 +62,7 @@ A drag is one move, and fires nothing. The two dots needn't be linked, and firin
 A drag keeps at most 300 bytes for undo, however large the drawing is.
 
 ### Changing the drawing
-Each change is one move, and fires nothing. Piles and firing counts carry on through it. A change that's refused gives a `chips_BadChange`, which is `no_such_dot`, `no_such_link` or `holds_counters`. [NOTES.md](NOTES.md) has the exact rules.
+Each change is one move, and fires nothing. Piles and firing counts carry on through it. A change that's refused gives a `chips_BadChange`, which is `no_such_dot`, `no_such_link` or `holds_counters`. [NOTES.md](NOTES.md) has the finer points.
 
 Adding a dot, drawing a link or setting a drain keeps at most 300 bytes for undo, however large the drawing is. A drawing that grows also takes spare room, of up to about 100 bytes a dot and 50 bytes a link in all. Drawing a 101 by 101 grid in 30,801 moves took 1 ms and 3 MB.
 
@@ -78,12 +78,12 @@ Each move that isn't a drag or a change keeps 16 bytes a dot for undo, and at mo
 
 An avalanche only looks for repeats among its own waves, so with a cycle that's longer than `max_waves`, every call ends as `unfinished`. Ask `repeats` between the calls, which finds the cycle in the end, or ask `forecast` first, which doesn't wait for it.
 
-`repeats` takes about as long as a move, or less, however long the game is. Taking those seven rings 256 waves at a time took 34 s to find a repeat, of which the 255,255 questions took 0.3 s.
+`repeats` takes about as long as a move, or less, however long the game is and wherever its counters are. Taking those seven rings 256 waves at a time took 34 s to find a repeat, of which the 255,255 questions took 0.3 s.
 
 20,000 counters in the middle of a 101 by 101 grid take 17,124 waves, which ran in about 2 s and 50 MB, 200 at a time. With a move for each wave, and `repeats` after each, they take about 3 s and 2.8 GB.
 
 ### How long a forecast takes
-If a connected piece has links, no drain, and more counters than its dots can hold at rest, the forecast says `forever` at once. Otherwise it plays the game, and its time goes by how many firings that takes, however the dots are numbered. The grid above was forecast in 0.1 s.
+If a connected piece has links, no drain, and more counters than its dots can hold at rest, the forecast says `forever` at once, whatever else is in the drawing. Otherwise it plays the game, and its time goes by how many firings that takes, however the dots are numbered. The grid above was forecast in 0.1 s.
 
 **Even a few hundred dots can take minutes,** if counters have far to go, since a forecast has no limit on its work and can't be interrupted. Join dots 0 to 199 each to every other, and put 199 to 399 in a row, with a drain at 399. With 100,000 counters on dot 0, the forecast took about two minutes. A million counters in a row of 1,000 dots with a drain at one end took 14 s.
 
