@@ -1,7 +1,6 @@
 import ./chips { Game }
-import ./drawings { path, ring }
+import ./drawings { path, pulsing_rings, ring }
 import ./model { Sketch }
-import ./network { Link }
 
 test "an avalanche spreads out and settles, and is undone as one move" {
   var game = Game([0, 1, 2, 1, 0], path(5), [0, 4])
@@ -67,23 +66,18 @@ test "an avalanche agrees with waves on a table" (sketch: Sketch, max_waves: u8)
 }
 
 test "a cycle that's longer than each piece of an avalanche is only seen by `repeats`" {
-  // One pulse runs around each ring, so they line up every 420 waves.
-  var piles = List<Int>(), links = List<Link>()
-  for size in [3, 4, 5, 7] {
-    links.append(ring(size, first: piles.size))
-    piles.append([2, 0] + List.filled(size - 2, 1))
-  }
-
-  var game = Game(piles, links, [])
+  // The pulses line up every 420 waves.
+  var game = pulsing_rings([3, 4, 5, 7])
   while game.repeats() is none { expect game.run_avalanche(100).ending == :unfinished }
   expect game.repeats() == 21 and game.move_count() == 21
 }
 
-type FewWaves = u64 where 1 <= it <= 4
+// A limit of no waves would never get to the end.
+type WavesAtATime = u64 where 1 <= it <= 4
 
 test "an avalanche in pieces comes to its true end, if `repeats` is asked between them" (
   sketch: Sketch,
-  max_waves: FewWaves,
+  max_waves: WavesAtATime,
 ) {
   var game = sketch.game()
   while not game.is_settled() and game.repeats() is none { _ = game.run_avalanche(max_waves) }

@@ -1,5 +1,5 @@
 import ./chips { Game }
-import ./drawings { path, ring }
+import ./drawings { path, pulsing_rings, ring }
 import ./model { Sketch, SmallDot, Table }
 import ./network { Link }
 
@@ -36,14 +36,8 @@ test "a drain only helps the piece that it's in" {
 }
 
 test "a game is seen to be endless long before it repeats" {
-  // One pulse runs around each ring, so they first line up after about 10^18 waves.
-  var piles = List<Int>(), links = List<Link>()
-  for size in [3, 4, 5, 7, 11, 13, 17, 19, 23, 29, 31, 37, 41, 43, 47] {
-    links.append(ring(size, first: piles.size))
-    piles.append([2, 0] + List.filled(size - 2, 1))
-  }
-
-  var game = Game(piles, links, [])
+  // The pulses first line up after about 10^18 waves.
+  var game = pulsing_rings([3, 4, 5, 7, 11, 13, 17, 19, 23, 29, 31, 37, 41, 43, 47])
   expect game.forecast() == :forever
   expect game.run_avalanche(200).ending == :unfinished
 }

@@ -1,15 +1,17 @@
 import ./network { Network }
 
 type Pile = Int where 0 <= it < 40
-type Step = push(Pile, Pile) | push_many | pop | pop_many
+type Operation = push(Pile, Pile) | push_many | pop | pop_many
 
 fn position_with(piles: [Int]) -> Position { Position(Network(piles.size, [], []), piles) }
 
-test "a history finds what a search from its end would, as its table grows" (steps: [Step; 12]) {
+test "a history finds what a search from its end would, as its table grows" (
+  operations: [Operation; 12],
+) {
   var history = History.new(), plain = List<List<Int>>()
-  for step in steps {
+  for operation in operations {
     var added = List<List<Int>>(), removed = 0
-    match step {
+    match operation {
       :push(a, b) => added = [[a, b]]
       :push_many => added = List.filled_by(30, at => [at % 7, plain.size % 3])
       :pop => removed = 1
