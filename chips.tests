@@ -1,5 +1,4 @@
 import ./drawings { path, ring }
-import ./model { AnyDot, Pick, Sketch, Table }
 
 test "a child puts counters on a dot until it can fire" {
   var game = Game([0, 1, 0], path(3), [2])
@@ -150,109 +149,4 @@ test "a repeat is the latest since the last drag, also after undo" {
 
   for _ in 0..4 { expect game.undo() and game.repeats() is none }
   expect game.undo() and game.repeats() == 3
-}
-
-type Step =
-  | add(AnyDot, AnyCount)
-  | drag(AnyDot, AnyDot, AnyCount)
-  | fire(Pick)
-  | wave
-  | avalanche(FewWaves)
-  | add_dot
-  | erase_dot(AnyDot)
-  | draw_link(AnyDot, AnyDot)
-  | erase_link(AnyDot, AnyDot)
-  | set_drain(AnyDot, Bool)
-  | undo
-  | forecast
-  | compare(List<Pick>, List<Pick>)
-
-type AnyCount = Int where -1 <= it <= 6
-type FewWaves = u64 where it <= 12
-
-test "a game agrees with counters on a table" (sketch: Sketch, steps: List<Step>) {
-  var game = sketch.game(), table = sketch.table(), earlier = List<Table>()
-  for step in steps {
-    before = table
-    match step {
-      :add(dot, count) => if not table.has_dot(dot) {
-        expect game.add(dot, count) fails BadInput.no_such_dot(dot)
-      } else if count < 0 {
-        expect game.add(dot, count) fails BadInput.negative_count(count)
-      } else {
-        game.add(dot, count)
-        table.piles[dot] += count
-      }
-      :drag(from, to, count) => if table.drag_refusal(from, to, count) is some(reason) {
-        expect game.drag(from, to, count) fails BadDrag(given) and given == reason
-      } else {
-        game.drag(from, to, count)
-        table.drag(from, to, count)
-      }
-      :fire(pick) => {
-        dot = table.picked(pick)
-        if table.refusal(dot) is some(reason) {
-          expect game.fire(dot) fails Refusal(given) and given == reason
-        } else {
-          game.fire(dot)
-          table.fire(dot)
-        }
-      }
-      :wave => expect game.fire_wave() == table.fire_wave()
-      :avalanche(max_waves) =>
-        expect game.run_avalanche(max_waves) == table.run_avalanche(max_waves)
-      :add_dot => {
-        expect game.add_dot() == table.piles.size
-        table.add_dot()
-      }
-      :erase_dot(dot) => if not table.has_dot(dot) {
-        expect game.erase_dot(dot) fails BadChange.no_such_dot(dot)
-      } else if table.piles[dot] != 0 {
-        expect game.erase_dot(dot) fails BadChange.holds_counters(count)
-          and count == table.piles[dot]
-      } else {
-        game.erase_dot(dot)
-        table.erase_dot(dot)
-      }
-      :draw_link(a, b) => if [a, b].first_where(dot => not table.has_dot(dot)) is some(stray) {
-        expect game.draw_link(a, b) fails BadChange.no_such_dot(stray)
-      } else {
-        game.draw_link(a, b)
-        table.draw_link(a, b)
-      }
-      :erase_link(a, b) => if [a, b].first_where(dot => not table.has_dot(dot)) is some(stray) {
-        expect game.erase_link(a, b) fails BadChange.no_such_dot(stray)
-      } else if table.erase_link(a, b) {
-        game.erase_link(a, b)
-      } else {
-        expect game.erase_link(a, b) fails BadChange.no_such_link
-      }
-      :set_drain(dot, is_drain) => if not table.has_dot(dot) {
-        expect game.set_drain(dot, is_drain) fails BadChange.no_such_dot(dot)
-      } else {
-        game.set_drain(dot, is_drain)
-        table.set_drain(dot, is_drain)
-      }
-      :undo => {
-        expect game.undo() == not earlier.is_empty()
-        if earlier.pop() is some(restored) { table = restored }
-      }
-      :forecast => expect game.forecast() == table.forecast()
-      :compare(first_picks, second_picks) => {
-        first = table.order(first_picks)
-        second = table.order(second_picks)
-        expect game.compare(first, second) == table.compare(first, second)
-      }
-    }
-
-    if step is not :undo and table != before { earlier.push(before) }
-    expect game.piles() == table.piles and game.firings() == table.firings
-    expect game.ready_dots() == table.ready() and game.is_settled() == table.ready().is_empty()
-    expect game.links() == table.links and game.drains() == Set.of(table.drains).keys().sorted()
-    expect game.move_count() == earlier.size
-    expect game.repeats()
-      == earlier.reversed()
-        .find_where(was => was.piles == table.piles and was.changes == table.changes)
-        .map(at => at + 1)
-  }
 }

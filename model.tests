@@ -1,9 +1,10 @@
-// The game as children would play it, written from the spec. It shares no logic with the library.
+// The game as children would play it on a table, written from the spec. It shares no logic with the
+// library, which the test at the foot of this file plays beside it.
 import ./avalanche { Avalanche, Ending, Wave }
 import ./chips { Game }
 import ./comparison { Agreement, Attempt, Comparison }
 import ./forecast { Forecast, Outcome }
-import ./network { Link }
+import ./network { BadChange, BadInput, Link }
 import ./position { BadDrag, Refusal }
 
 pub data Table {
@@ -209,12 +210,12 @@ pub fn Sketch.game(self) -> Game {
 }
 
 // A dot that a child points at. Most dots can't fire, so `ready` chooses among those that can.
-pub type Pick = ready(SmallDot) | exactly(AnyDot)
+type Pick = ready(SmallDot) | exactly(AnyDot)
 
 // One of a sketch's dots, or a number just outside them.
-pub type AnyDot = Int where -1 <= it <= 5
+type AnyDot = Int where -1 <= it <= 5
 
-pub fn Table.picked(self, pick: Pick) -> Int {
+fn Table.picked(self, pick: Pick) -> Int {
   match pick {
     :ready(choice) => if @ready().is_empty() { choice } else { @ready()[choice % @ready().size] }
     :exactly(dot) => dot
@@ -222,7 +223,7 @@ pub fn Table.picked(self, pick: Pick) -> Int {
 }
 
 // Returns the dots that a child picks in turn. The child carries on after a mistake.
-pub fn Table.order(self, picks: [Pick]) -> List<Int> {
+fn Table.order(self, picks: [Pick]) -> List<Int> {
   var table = self, order = List<Int>()
   for pick in picks {
     dot = table.picked(pick)
@@ -231,4 +232,141 @@ pub fn Table.order(self, picks: [Pick]) -> List<Int> {
   }
 
   order
+}
+
+// One call that a leader might make, rightly or not.
+type Step =
+  | add(AnyDot, AnyCount)
+  | drag(AnyDot, AnyDot, AnyCount)
+  | fire(Pick)
+  | wave
+  | avalanche(FewWaves)
+  | add_dot
+  | erase_dot(AnyDot)
+  | draw_link(AnyDot, AnyDot)
+  | erase_link(AnyDot, AnyDot)
+  | set_drain(AnyDot, Bool)
+  | undo
+  | forecast
+  | compare(List<Pick>, List<Pick>)
+
+type AnyCount = Int where -1 <= it <= 6
+type FewWaves = u64 where it <= 12
+
+test "a game agrees with counters on a table" (sketch: Sketch, steps: List<Step>) {
+  var game = sketch.game(), table = sketch.table(), earlier = List<Table>()
+  for step in steps {
+    before = table
+    match step {
+      :add(dot, count) => check_add(edit game, edit table, dot, count)
+      :drag(from, to, count) => check_drag(edit game, edit table, from, to, count)
+      :fire(pick) => check_fire(edit game, edit table, table.picked(pick))
+      :wave => expect game.fire_wave() == table.fire_wave()
+      :avalanche(max_waves) =>
+        expect game.run_avalanche(max_waves) == table.run_avalanche(max_waves)
+      :add_dot => check_add_dot(edit game, edit table)
+      :erase_dot(dot) => check_erase_dot(edit game, edit table, dot)
+      :draw_link(a, b) => check_draw_link(edit game, edit table, a, b)
+      :erase_link(a, b) => check_erase_link(edit game, edit table, a, b)
+      :set_drain(dot, is_drain) => check_set_drain(edit game, edit table, dot, is_drain)
+      :undo => {
+        expect game.undo() == not earlier.is_empty()
+        if earlier.pop() is some(restored) { table = restored }
+      }
+      :forecast => expect game.forecast() == table.forecast()
+      :compare(first, second) => check_compare(game, table, table.order(first), table.order(second))
+    }
+
+    if step is not :undo and table != before { earlier.push(before) }
+    check_position(game, table, earlier)
+  }
+}
+
+// `earlier` has the table as it was before each move, oldest first.
+fn check_position(game: Game, table: Table, earlier: [Table]) {
+  expect game.piles() == table.piles and game.firings() == table.firings
+  expect game.ready_dots() == table.ready() and game.is_settled() == table.ready().is_empty()
+  expect game.links() == table.links and game.drains() == Set.of(table.drains).keys().sorted()
+  expect game.move_count() == earlier.size
+  expect game.repeats()
+    == earlier.reversed()
+      .find_where(was => was.piles == table.piles and was.changes == table.changes)
+      .map(at => at + 1)
+}
+
+fn check_add(edit game: Game, edit table: Table, dot: Int, count: Int) {
+  if not table.has_dot(dot) {
+    expect game.add(dot, count) fails BadInput.no_such_dot(dot)
+  } else if count < 0 {
+    expect game.add(dot, count) fails BadInput.negative_count(count)
+  } else {
+    game.add(dot, count)
+    table.piles[dot] += count
+  }
+}
+
+fn check_drag(edit game: Game, edit table: Table, from: Int, to: Int, count: Int) {
+  if table.drag_refusal(from, to, count) is some(reason) {
+    expect game.drag(from, to, count) fails BadDrag(given) and given == reason
+  } else {
+    game.drag(from, to, count)
+    table.drag(from, to, count)
+  }
+}
+
+fn check_fire(edit game: Game, edit table: Table, dot: Int) {
+  if table.refusal(dot) is some(reason) {
+    expect game.fire(dot) fails Refusal(given) and given == reason
+  } else {
+    game.fire(dot)
+    table.fire(dot)
+  }
+}
+
+fn check_add_dot(edit game: Game, edit table: Table) {
+  expect game.add_dot() == table.piles.size
+  table.add_dot()
+}
+
+fn check_erase_dot(edit game: Game, edit table: Table, dot: Int) {
+  if not table.has_dot(dot) {
+    expect game.erase_dot(dot) fails BadChange.no_such_dot(dot)
+  } else if table.piles[dot] != 0 {
+    expect game.erase_dot(dot) fails BadChange.holds_counters(count) and count == table.piles[dot]
+  } else {
+    game.erase_dot(dot)
+    table.erase_dot(dot)
+  }
+}
+
+fn check_draw_link(edit game: Game, edit table: Table, a: Int, b: Int) {
+  if [a, b].first_where(dot => not table.has_dot(dot)) is some(stray) {
+    expect game.draw_link(a, b) fails BadChange.no_such_dot(stray)
+  } else {
+    game.draw_link(a, b)
+    table.draw_link(a, b)
+  }
+}
+
+fn check_erase_link(edit game: Game, edit table: Table, a: Int, b: Int) {
+  if [a, b].first_where(dot => not table.has_dot(dot)) is some(stray) {
+    expect game.erase_link(a, b) fails BadChange.no_such_dot(stray)
+  } else if table.erase_link(a, b) {
+    game.erase_link(a, b)
+  } else {
+    expect game.erase_link(a, b) fails BadChange.no_such_link
+  }
+}
+
+fn check_set_drain(edit game: Game, edit table: Table, dot: Int, is_drain: Bool) {
+  if not table.has_dot(dot) {
+    expect game.set_drain(dot, is_drain) fails BadChange.no_such_dot(dot)
+  } else {
+    game.set_drain(dot, is_drain)
+    table.set_drain(dot, is_drain)
+  }
+}
+
+fn check_compare(game: Game, table: Table, first: [Int], second: [Int]) {
+  expect game.compare(first, second) == table.compare(first, second)
 }
