@@ -138,6 +138,62 @@ test "a comparison goes by a loop that has just been drawn" {
   }
 }
 
+test "a loop asks for one more counter, until it's undone" {
+  var game = Game([2, 0], path(2), [1])
+  game.draw_link(0, 0)
+  game.fire(0)
+  expect game.piles() == [1, 1]
+  expect game.fire(0) fails Refusal.short_by(1)
+
+  expect game.undo() and game.undo() and game.links() == path(2)
+  for _ in 0..2 { game.fire(0) }
+  expect game.piles() == [0, 2] and game.firings() == [2, 0]
+}
+
+test "a dot's number is used again after an erasure, and undo brings back the first dot to have it" {
+  var game = Game([0, 3, 0], path(3), [])
+  expect game.add_dot() == 3
+  game.draw_link(3, 1)
+  game.fire(1)
+  game.drag(0, 2, 1)
+  game.erase_dot(0)
+  expect game.add_dot() == 3
+  expect game.piles() == [0, 2, 1, 0] and game.firings() == [1, 0, 0, 0]
+  expect game.links() == [Link { a: 0, b: 1 }, Link { a: 2, b: 0 }]
+
+  for _ in 0..2 { expect game.undo() }
+  expect game.piles() == [0, 0, 2, 1] and game.firings() == [0, 1, 0, 0]
+  expect game.links() == path(3) + [Link { a: 3, b: 1 }]
+
+  for _ in 0..4 { expect game.undo() }
+  expect game.piles() == [0, 3, 0] and game.firings() == [0, 0, 0]
+  expect game.links() == path(3) and game.drains() == [] and not game.undo()
+}
+
+test "erasing the way to a drain makes a game endless, until it's undone" {
+  var game = Game([2, 0, 0, 0], path(4), [3])
+  game.fire(0)
+  with_drain: Forecast = :settles(Outcome { piles: [0, 1, 1, 0], firings: [3, 1, 0, 0] })
+  expect game.forecast() == with_drain
+
+  game.erase_link(1, 2)
+  expect game.forecast() == :forever
+  expect game.fire_wave() == [0, 1] and game.repeats() == 1 and game.forecast() == :forever
+  expect game.undo() and game.undo() and game.forecast() == with_drain
+}
+
+test "a second loop settles a dot that would fire forever, until it's undone" {
+  var game = Game([1], [Link { a: 0, b: 0 }], [])
+  expect game.forecast() == :forever
+  game.fire(0)
+  expect game.repeats() == 1
+
+  game.draw_link(0, 0)
+  expect game.repeats() is none
+  expect game.forecast() == :settles(Outcome { piles: [1], firings: [1] })
+  expect game.undo() and game.repeats() == 1 and game.forecast() == :forever
+}
+
 test "nothing repeats across a change, even one that has been changed back" {
   var game = Game([1, 0], path(2), [])
   game.fire(0)

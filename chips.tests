@@ -1,4 +1,5 @@
-import ./drawings { path, ring }
+import ./drawings { path, pulsing_rings, ring }
+import ./forecast { Outcome }
 
 test "a child puts counters on a dot until it can fire" {
   var game = Game([0, 1, 0], path(3), [2])
@@ -149,4 +150,26 @@ test "a repeat is the latest since the last drag, also after undo" {
 
   for _ in 0..4 { expect game.undo() and game.repeats() is none }
   expect game.undo() and game.repeats() == 3
+}
+
+test "a repeat after a long cycle is lost by undo, and found again" {
+  var game = pulsing_rings([3, 4, 5, 7])
+  for _ in 0..1000 { _ = game.fire_wave() }
+  expect game.repeats() == 420
+
+  for _ in 0..581 { expect game.undo() }
+  expect game.repeats() is none
+  _ = game.fire_wave()
+  expect game.repeats() == 420
+}
+
+test "a game with no dots has settled" {
+  var game = Game([], [], [])
+  expect game.forecast() == :settles(Outcome { piles: [], firings: [] })
+  expect game.run_avalanche(100) == Avalanche { waves: [], firings: [], ending: :settled }
+
+  comparison = game.compare([], [0])
+  expect comparison.first.played == 0 and comparison.first.mistake is none
+  expect comparison.second.played == 0 and comparison.second.mistake == :no_such_dot
+  expect comparison.agreement == :settled_alike
 }
