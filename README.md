@@ -123,7 +123,7 @@ The proofs are about the Stet source, and stop at the C interface. They suppose 
 - That the lent piles, firings and links last through refused calls, calls that do nothing and questions (hosts/c/lending.c).
 - What's left after memory runs out. hosts/c/memory.c fails each allocation of each call in turn on one small game, with a heap and without, and undoes a drag and each kind of change with no memory left, also after a question has run out of it.
 
-Generated games also check the library against a plain model, in model.tests. They mix adds, drags, firings, waves, avalanches, changes, undos, forecasts and comparisons, with mistakes among them, and check `repeats` and the drawing after each. Others, in changes.tests, play a game beside a new one after each change or drag.
+Generated games also check the library against a plain model, in model.tests. They mix adds, drags, firings, waves, avalanches, changes, undos, forecasts and comparisons, with mistakes among them, and check `repeats` and the drawing after each. Others, in restarts.tests, play a game beside a new one after each change or drag.
 
 ## Where things are
-chips.stet has the exports. network.stet holds the drawing and makes its changes, pieces.stet finds its connected pieces, and position.stet moves the counters and carries them through a change. For undo, history.stet keeps the earlier positions and finds repeats among them, and changes.stet takes back drags and changes. avalanche.stet, forecast.stet and comparison.stet build on those. rules.stet states the rules for the proofs, lemmas.stet, tardos.stet and trapping.stet have the mathematics, and proved.stet has the laws about several calls. [NOTES.md](NOTES.md) has the choices made where the spec is silent.
+chips.stet has the exports. network.stet holds the drawing and makes its changes, pieces.stet finds its connected pieces, and position.stet moves the counters and carries them through a change. For undo, history.stet keeps the earlier positions and finds repeats among them, and restarts.stet takes back drags and changes. avalanche.stet, forecast.stet and comparison.stet build on those. rules.stet states the rules for the proofs, lemmas.stet, tardos.stet and trapping.stet have the mathematics, and proved.stet has the laws about several calls. [NOTES.md](NOTES.md) has the choices made where the spec is silent.

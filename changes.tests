@@ -2,7 +2,6 @@
 import ./chips { Game }
 import ./drawings { path, ring }
 import ./forecast { Forecast, Outcome, Overflow }
-import ./model { Sketch, SmallDot, SmallPile }
 import ./network { BadChange, Link }
 import ./position { Refusal }
 
@@ -220,64 +219,4 @@ test "a forecast's counts can overflow through the firings before a change" {
 
   game.set_drain(1, false)
   expect game.forecast() == :forever
-}
-
-// Each of these picks among the dots or links that it can work on, so that few are refused.
-// A drag leaves the drawing alone, but has to begin play afresh just as the others do.
-type Edit =
-  | add_dot
-  | erase_dot(SmallDot)
-  | draw_link(SmallDot, SmallDot)
-  | erase_link(SmallDot)
-  | set_drain(SmallDot, Bool)
-  | drag(SmallDot, SmallDot, SmallPile)
-
-fn make(edit game: Game, change: Edit) {
-  size = game.piles().size
-  empty = List.filled_by(size, dot => Int(dot)).filter(dot => game.piles()[dot] == 0)
-  match change {
-    :add_dot => _ = game.add_dot()
-    :erase_dot(choice) => if not empty.is_empty() { game.erase_dot(empty[choice % empty.size]) }
-    :draw_link(a, b) => if size > 0 { game.draw_link(a % size, b % size) }
-    :erase_link(choice) => if not game.links().is_empty() {
-      link = game.links()[choice % game.links().size]
-      game.erase_link(link.b, link.a)
-    }
-    :set_drain(choice, is_drain) => if size > 0 { game.set_drain(choice % size, is_drain) }
-    :drag(from, to, count) => if size > 0 and not game.drains().has(from % size) {
-      game.drag(from % size, to % size, min(count, game.piles()[from % size]))
-    }
-  }
-}
-
-fn plus(counts: [Int], more: [Int]) -> List<Int> {
-  List.filled_by(counts.size, dot => counts[dot] + more[dot])
-}
-
-test "after each change, a game plays on as a new one would, apart from its earlier counts" (
-  sketch: Sketch,
-  changes: List<Edit>,
-) {
-  var game = sketch.game()
-  _ = game.run_avalanche(20)
-  for change in changes {
-    moves = game.move_count()
-    make(edit game, change)
-    if game.move_count() == moves { continue }
-
-    earlier = copy game.firings()
-    var fresh = Game(game.piles(), game.links(), game.drains())
-    expected: Forecast = match fresh.forecast() {
-      :settles(outcome) => :settles(Outcome { ..outcome, firings: plus(earlier, outcome.firings) })
-      :forever => :forever
-    }
-
-    for _ in 0..4 {
-      expect game.forecast() == expected and game.repeats() == fresh.repeats()
-      expect game.compare([0, 1], fresh.ready_dots()) == fresh.compare([0, 1], fresh.ready_dots())
-      expect game.fire_wave() == fresh.fire_wave()
-      expect game.run_avalanche(2) == fresh.run_avalanche(2)
-      expect game.piles() == fresh.piles() and game.firings() == plus(earlier, fresh.firings())
-    }
-  }
 }

@@ -7,48 +7,47 @@ must only panic explicitly
 must terminate
 
 import ./avalanche { Avalanche }
-import ./changes { Change, Kind }
 import ./comparison { Comparison }
 import ./forecast { Forecast, Overflow, has_countable_links, is_beyond_counting, is_countable }
 import ./history { History }
 import ./network { BadChange, BadInput, Link, Network, is_stray }
 import ./position { BadDrag, Position, Refusal }
+import ./restarts { Kind, Restart }
 import ./rules { item, lacks_dot, lacks_latest_link, link_count, links_between, may_fire }
 
 // A game in progress. Dots are numbered from 0, and a list of numbers has one for each dot.
 pub type Game {
   network: Network,
   now: Position,
-  // The position before each play, which is a move that adds counters or fires.
+  // The position before each turn, which is a move that adds counters or fires.
   past: History = History.new(),
   // The other moves, oldest first. Each is a drag or a change to the drawing.
-  changes: List<Change> = [],
+  restarts: List<Restart> = [],
 }
-  claim @now.is_on(@network) and leads_to(@past.positions, @changes, @now)
+  claim @now.is_on(@network) and leads_to(@past.positions, @restarts, @now)
 
-// Returns whether these plays and changes, each in its turn, are the moves that led to `now`.
-spec fn leads_to(past: [Position], changes: [Change], now: Position) -> Bool {
-  decreases past.size + changes.size
+// Returns whether these turns and restarts, taken in order, are the moves that led to `now`.
+spec fn leads_to(past: [Position], restarts: [Restart], now: Position) -> Bool {
+  decreases past.size + restarts.size
 
-  first = if changes.last() is some(change) { change.plays_before } else { 0 }
+  first = if restarts.last() is some(restart) { restart.turns_before } else { 0 }
   if first < past.size {
     previous = past[past.size - 1]
     now.is_on(previous.network)
       and now.carried == past[first].firings
       and (every at in first..past.size { is_later(now, past[at]) })
-      and leads_to(past[..past.size - 1], changes, previous)
-  } else if changes.last() is some(change) {
+      and leads_to(past[..past.size - 1], restarts, previous)
+  } else if restarts.last() is some(restart) {
     first == past.size
       and now.is_fresh()
-      and change.led_to(now)
-      and leads_to(past, changes[..changes.size - 1], change.before)
+      and restart.led_to(now)
+      and leads_to(past, restarts[..restarts.size - 1], restart.before)
   } else {
     now.is_fresh()
   }
 }
 
-// Between drags and changes to the drawing, each move adds counters or else fires something, so a
-// game never stands still.
+// Each turn adds counters or else fires something, so a game never stands still between restarts.
 spec fn is_later(later: Position, earlier: Position) -> Bool {
   later.piles.sum() > earlier.piles.sum() or later.has_fired_since(earlier)
 }
@@ -105,7 +104,7 @@ export fn Game.drains(self) -> List<Int> {
 
 // Returns how many moves can be undone. A move is a call that added or dragged counters, fired
 // something or changed the drawing.
-export fn Game.move_count(self) -> Int { @past.positions.size + @changes.size }
+export fn Game.move_count(self) -> Int { @past.positions.size + @restarts.size }
 
 // Returns the dots that can fire, in increasing order.
 export fn Game.ready_dots(self) -> List<Int> {
@@ -127,10 +126,12 @@ export fn Game.is_settled(self) -> Bool {
 // them. It doesn't look at the piles in the middle of an avalanche, or from before the last drag or
 // change to the drawing. No order of firings settles a game that has repeated a position.
 export fn Game.repeats(self) -> Int? {
-  claim (result is none)
-    == every at in @changed_at()..@past.positions.size { @past.positions[at].piles != @piles() }
+  claim (result is none) == every at in @turns_before_restart()..@past.positions.size {
+    @past.positions[at].piles != @piles()
+  }
+
   claim if result is some(moves) {
-    1 <= moves <= @past.positions.size - @changed_at()
+    1 <= moves <= @past.positions.size - @turns_before_restart()
       and @past.positions[@past.positions.size - moves].piles == @piles()
       and every at in @past.positions.size - moves + 1..@past.positions.size {
         @past.positions[at].piles != @piles()
@@ -140,7 +141,7 @@ export fn Game.repeats(self) -> Int? {
   claim if result is not none { @now.is_endless() }
   claim never panics
 
-  at = try @past.find(@now.piles, first: @changed_at())
+  at = try @past.find(@now.piles, first: @turns_before_restart())
   proof position.repeat_is_endless(@past.positions[at], @now)
   @past.positions.size - at
 }
@@ -154,14 +155,14 @@ export fn Game.forecast(self) -> Forecast fails Overflow {
 
   claim never panics
 
-  // A change keeps no copy of the counts, but the first play after it began with them.
-  at_change = if @changed_at() < @past.positions.size {
-    @past.positions[@changed_at()]
+  // A restart keeps no copy of the counts, but the first turn after it began with them.
+  at_restart = if @turns_before_restart() < @past.positions.size {
+    @past.positions[@turns_before_restart()]
   } else {
     @now
   }
 
-  forecast.of(@network, @now, carried: at_change.firings)
+  forecast.of(@network, @now, carried: at_restart.firings)
 }
 
 // Plays two lists of dots to fire, each from the current position. It makes no move.
@@ -195,7 +196,7 @@ export fn Game.add(edit self, dot: Int, count: Int) fails BadInput {
 
   claim @firings() == old @firings() and identical(@network, old @network)
   claim if succeeds and count > 0 {
-    @is_one_play_after(old self)
+    @is_one_turn_after(old self)
   } else {
     identical(self, old self)
   }
@@ -227,7 +228,7 @@ export fn Game.drag(edit self, from: Int, to: Int, count: Int) fails BadDrag {
   claim if succeeds and count > 0 and from != to {
     @piles()[from] == held - count
       and @piles()[to] == old @piles()[to] + count
-      and @is_one_change_after(old self)
+      and @is_one_restart_after(old self)
   } else {
     identical(self, old self)
   }
@@ -244,7 +245,7 @@ export fn Game.drag(edit self, from: Int, to: Int, count: Int) fails BadDrag {
   if @network.is_drain[from] { fail :drain }
   if @now.piles[from] < count { fail :short_by(count - @now.piles[from]) }
   if count == 0 or from == to { return }
-  keep(edit @changes, :dragged(from, to, count), @past, @now)
+  keep(edit @restarts, :dragged(from, to, count), @past, @now)
   @now.drag(from, to, count)
 }
 
@@ -264,7 +265,7 @@ export fn Game.fire(edit self, dot: Int) fails Refusal {
       }
   }
 
-  claim if succeeds { @is_one_play_after(old self) } else { identical(self, old self) }
+  claim if succeeds { @is_one_turn_after(old self) } else { identical(self, old self) }
   claim @piles().sum() == old @piles().sum() and @now.has_same_start(old @now)
   claim never panics except [position.count_is_full]
 
@@ -276,7 +277,7 @@ export fn Game.fire(edit self, dot: Int) fails Refusal {
 // Fires all the dots that are ready, once each, and returns them in increasing order.
 export fn Game.fire_wave(edit self) -> List<Int> {
   claim (old @now).are_ready_dots(result) and @now.is_one_wave_after(old @now)
-  claim if result.is_empty() { identical(self, old self) } else { @is_one_play_after(old self) }
+  claim if result.is_empty() { identical(self, old self) } else { @is_one_turn_after(old self) }
   claim @piles().sum() == old @piles().sum()
   claim never panics except [position.count_is_full]
 
@@ -294,7 +295,7 @@ export fn Game.run_avalanche(edit self, max_waves: u64) -> Avalanche {
   claim if result.waves.is_empty() {
     identical(self, old self)
   } else {
-    @is_one_play_after(old self)
+    @is_one_turn_after(old self)
   }
 
   claim @piles().sum() == old @piles().sum()
@@ -308,12 +309,12 @@ export fn Game.run_avalanche(edit self, max_waves: u64) -> Avalanche {
 
 // Adds an ordinary dot with no links, counters or firings, and returns its number.
 export fn Game.add_dot(edit self) -> Int {
-  claim result == old @piles().size and @is_one_change_after(old self)
+  claim result == old @piles().size and @is_one_restart_after(old self)
   claim @links() == old @links() and @network.is_drain == (old @network).is_drain + [false]
   claim @piles() == old @piles() + [0] and @firings() == old @firings() + [0]
   claim never panics
 
-  keep(edit @changes, :added_dot, @past, @now)
+  keep(edit @restarts, :added_dot, @past, @now)
   @network.add_dot()
   @now.add_dot(@network)
   @now.piles.size - 1
@@ -333,14 +334,14 @@ export fn Game.erase_dot(edit self, dot: Int) fails BadChange {
       and @firings() == (old @firings()).without(dot)
   }
 
-  claim if succeeds { @is_one_change_after(old self) } else { identical(self, old self) }
+  claim if succeeds { @is_one_restart_after(old self) } else { identical(self, old self) }
   claim @piles().sum() == old @piles().sum()
   claim never panics
 
   @check_dot(dot)
   if @now.piles[dot] > 0 { fail :holds_counters(@now.piles[dot]) }
   network = @network.without_dot(dot)
-  keep(edit @changes, :erased(Box.of(replace(edit @network, network)), Box.of(@now)), @past, @now)
+  keep(edit @restarts, :erased(Box.of(replace(edit @network, network)), Box.of(@now)), @past, @now)
   @now.remove_dot(@network, dot)
 }
 
@@ -354,12 +355,12 @@ export fn Game.draw_link(edit self, a: Int, b: Int) fails BadChange {
   claim if succeeds { @links() == old @links() + [Link { a, b }] }
   claim @network.is_drain == (old @network).is_drain
   claim @piles() == old @piles() and @firings() == old @firings()
-  claim if succeeds { @is_one_change_after(old self) } else { identical(self, old self) }
+  claim if succeeds { @is_one_restart_after(old self) } else { identical(self, old self) }
   claim never panics
 
   @check_dot(a)
   @check_dot(b)
-  keep(edit @changes, :drew_link, @past, @now)
+  keep(edit @restarts, :drew_link, @past, @now)
   @network.draw_link(a, b)
   @now.redraw(@network)
 }
@@ -378,13 +379,13 @@ export fn Game.erase_link(edit self, a: Int, b: Int) fails BadChange {
   claim if succeeds { lacks_latest_link(@links(), old @links(), a, b) }
   claim @network.is_drain == (old @network).is_drain
   claim @piles() == old @piles() and @firings() == old @firings()
-  claim if succeeds { @is_one_change_after(old self) } else { identical(self, old self) }
+  claim if succeeds { @is_one_restart_after(old self) } else { identical(self, old self) }
   claim never panics
 
   @check_dot(a)
   @check_dot(b)
   network = @network.without_link(a, b) else fail :no_such_link
-  keep(edit @changes, :erased(Box.of(replace(edit @network, network)), Box.of(@now)), @past, @now)
+  keep(edit @restarts, :erased(Box.of(replace(edit @network, network)), Box.of(@now)), @past, @now)
   @now.redraw(@network)
 }
 
@@ -399,7 +400,7 @@ export fn Game.set_drain(edit self, dot: Int, is_drain: Bool) fails BadChange {
 
   claim @links() == old @links() and @piles() == old @piles() and @firings() == old @firings()
   claim if succeeds and (old @network).is_drain[dot] != is_drain {
-    @is_one_change_after(old self)
+    @is_one_restart_after(old self)
   } else {
     identical(self, old self)
   }
@@ -408,7 +409,7 @@ export fn Game.set_drain(edit self, dot: Int, is_drain: Bool) fails BadChange {
 
   @check_dot(dot)
   if @network.is_drain[dot] == is_drain { return }
-  keep(edit @changes, :switched_drain(dot), @past, @now)
+  keep(edit @restarts, :switched_drain(dot), @past, @now)
   @network.switch_drain(dot)
   @now.redraw(@network)
 }
@@ -420,11 +421,11 @@ export fn Game.undo(edit self) -> Bool {
   claim never panics
   claim never allocates
 
-  if @past.positions.size > @changed_at() and @past.pop() is some(before) {
+  if @past.positions.size > @turns_before_restart() and @past.pop() is some(before) {
     @now = before
   } else {
-    change = @changes.pop() else return false
-    change.undo(edit @network, edit @now)
+    restart = @restarts.pop() else return false
+    restart.undo(edit @network, edit @now)
   }
 
   true
@@ -434,14 +435,14 @@ fn Game.check_dot(self, dot: Int) fails BadChange {
   if not 0 <= dot < @now.piles.size { fail :no_such_dot(dot) }
 }
 
-// Keeps what undo needs of a change. Call it before the change is made to `now`.
-fn keep(edit changes: List<Change>, take kind: Kind, past: History, now: Position) {
-  changes.push(Change { kind, plays_before: past.positions.size, before: proof_only(now) })
+// Keeps what undo needs of a restart. Call it before the restart is made to `now`.
+fn keep(edit restarts: List<Restart>, take kind: Kind, past: History, now: Position) {
+  restarts.push(Restart { kind, turns_before: past.positions.size, before: proof_only(now) })
 }
 
-// Returns how many plays came before the last change, or 0 if there's been no change.
-pub fn Game.changed_at(self) -> Size {
-  if @changes.last() is some(change) { change.plays_before } else { 0 }
+// Returns how many turns came before the last restart, or 0 if there's been no restart.
+pub fn Game.turns_before_restart(self) -> Size {
+  if @restarts.last() is some(restart) { restart.turns_before } else { 0 }
 }
 
 pub spec fn Game.has_dot(self, dot: Int) -> Bool { 0 <= dot < @piles().size }
@@ -451,25 +452,25 @@ pub spec fn Game.is_same_as(self, other: Game) -> Bool {
   identical(@network, other.network)
     and identical(@now, other.now)
     and identical(@past.positions, other.past.positions)
-    and identical(@changes, other.changes)
+    and identical(@restarts, other.restarts)
 }
 
 pub spec fn Game.is_one_move_after(self, before: Game) -> Bool {
-  @is_one_play_after(before) or @is_one_change_after(before)
+  @is_one_turn_after(before) or @is_one_restart_after(before)
 }
 
-pub spec fn Game.is_one_play_after(self, before: Game) -> Bool {
+pub spec fn Game.is_one_turn_after(self, before: Game) -> Bool {
   @move_count() == before.move_count() + 1
     and identical(@past.positions, before.past.positions + [before.now])
-    and identical(@changes, before.changes)
+    and identical(@restarts, before.restarts)
 }
 
-pub spec fn Game.is_one_change_after(self, before: Game) -> Bool {
+pub spec fn Game.is_one_restart_after(self, before: Game) -> Bool {
   @move_count() == before.move_count() + 1
     and identical(@past.positions, before.past.positions)
-    and @changes.last() is some(change)
-    and identical(@changes, before.changes + [change])
-    and identical(change.before, before.now)
-    and @changed_at() == @past.positions.size
+    and @restarts.last() is some(restart)
+    and identical(@restarts, before.restarts + [restart])
+    and identical(restart.before, before.now)
+    and @turns_before_restart() == @past.positions.size
     and @now.is_fresh()
 }

@@ -33,9 +33,9 @@ pub fn of(network: Network, now: Position, first_order: [Int], second_order: [In
   claim result.is_fair()
   claim never panics
 
-  var first_end = now.restarted(), second_end = now.restarted()
-  first = play(network, edit first_end, first_order)
-  second = play(network, edit second_end, second_order)
+  var first_end = now.as_new_game(), second_end = now.as_new_game()
+  first = attempt(network, edit first_end, first_order)
+  second = attempt(network, edit second_end, second_order)
   agreement: Agreement = if first.piles != second.piles {
     :apart
   } else if first.firings != second.firings {
@@ -49,7 +49,7 @@ pub fn of(network: Network, now: Position, first_order: [Int], second_order: [In
   Comparison { first, second, agreement }
 }
 
-fn play(network: Network, edit now: Position, order: [Int]) -> Attempt {
+fn attempt(network: Network, edit now: Position, order: [Int]) -> Attempt {
   proved require now.is_on(network) and now.is_fresh()
   proved require every count in now.firings { count == 0 }
   claim result.describes(old now, order)

@@ -29,7 +29,7 @@ pub type Overflow = too_many_firings
 const dots_worth_a_firing = 16
 
 // Counts the counters in each piece, and if that doesn't decide the game, plays it out.
-// `carried` is how often each dot had fired by the last change.
+// `carried` is how often each dot had fired by the last restart.
 pub fn of(network: Network, start: Position, carried: [Int]) -> Forecast fails Overflow {
   proved require start.is_on(network) and carried == start.carried
   claim if succeeds { result.is_true_of(start) } else { is_beyond_counting(start) }
@@ -63,7 +63,7 @@ fn trapped_counters(network: Network, pieces: Pieces, start: Position) -> Positi
   })
 
   comes_to_rest = pieces.spread(never_fires)
-  trapped = start.restarted_without(comes_to_rest)
+  trapped = start.as_new_game_without(comes_to_rest)
   proof trapping.only_piles_matter(start)
   proof trapping.only_trapped_counters_matter(
     network, start.piles, trapped.piles, never_fires, comes_to_rest,
@@ -124,7 +124,7 @@ fn play_out(network: Network, pieces: Pieces, start: Position, carried: [Int]) -
 
     proof sum_bounds(now.firings, count => count, 0, Int.max_value())
 
-    // The answer can only change when a dot fires for the first time since the last change.
+    // The answer can only change when a dot fires for the first time since the last restart.
     unfired = now.unfired_count(carried)
     if unfired != checked_when_unfired and has_whole_piece_fired(pieces, now, carried) {
       return :forever
@@ -229,7 +229,7 @@ spec fn are_waiting(now: Position, queue: [Int], next: Int, is_waiting: [Bool]) 
 
 // Returns whether some dot has no path to one that hasn't fired. Drains never fire, so that's a
 // piece with no drain, and one firing of each of its dots is a round trip. This is Tardos's test.
-// Firings from before the last change say nothing about the game since, so they don't count.
+// Firings from before the last restart say nothing about the game since, so they don't count.
 fn has_whole_piece_fired(pieces: Pieces, now: Position, carried: [Int]) -> Bool {
   proved require now.is_on(pieces.network) and carried == now.carried
   claim if result { now.is_endless() } else { all_reach_unfired(now.network.links, now.recent) }
@@ -246,7 +246,7 @@ fn has_whole_piece_fired(pieces: Pieces, now: Position, carried: [Int]) -> Bool 
 pub spec fn Forecast.is_true_of(self, start: Position) -> Bool {
   match self {
     :settles(outcome) => {
-      recent = start.since_change(outcome.firings)
+      recent = start.since_restart(outcome.firings)
       settles(start.network, start.placed, recent)
         and is_unavoidable(start.network, start.placed, recent)
         and outcome.piles.size == start.piles.size
@@ -268,7 +268,7 @@ pub spec fn is_beyond_counting(start: Position) -> Bool {
 }
 
 // Returns whether the number of counters times the number of dots fits in an Int, on top of any
-// count that was carried through a change.
+// count that was carried through a restart.
 pub spec fn is_countable(start: Position) -> Bool {
   every dot in 0..start.piles.size {
     item(start.carried, dot) + start.piles.sum() * start.piles.size <= Int.max_value()

@@ -13,7 +13,7 @@ pub data Table {
   piles: List<Int>,
   firings: List<Int>,
   // How often the drawing has been changed, or a counter has been dragged to another dot.
-  changes: Int = 0,
+  restarts: Int = 0,
 }
 
 // Returns where each of a dot's links leads.
@@ -64,13 +64,13 @@ pub fn Table.drag(edit self, from: Int, to: Int, count: Int) {
     @piles[to] += 1
   }
 
-  if @piles != before { @changes += 1 }
+  if @piles != before { @restarts += 1 }
 }
 
 pub fn Table.add_dot(edit self) {
   @piles.push(0)
   @firings.push(0)
-  @changes += 1
+  @restarts += 1
 }
 
 // Lines up the dots that are left, and numbers each by its place in the line.
@@ -80,12 +80,12 @@ pub fn Table.erase_dot(edit self, erased: Int) {
   @drains = @drains.filter_map(drain => left.find(drain).map(dot => Int(dot)))
   @piles = left.map(dot => @piles[dot])
   @firings = left.map(dot => @firings[dot])
-  @changes += 1
+  @restarts += 1
 }
 
 pub fn Table.draw_link(edit self, a: Int, b: Int) {
   @links.push(Link { a, b })
-  @changes += 1
+  @restarts += 1
 }
 
 // Returns false if there's no such link.
@@ -93,7 +93,7 @@ pub fn Table.erase_link(edit self, a: Int, b: Int) -> Bool {
   for at in reverse 0..@links.size {
     if [@links[at].a, @links[at].b].sorted() == [a, b].sorted() {
       @links.remove(at)
-      @changes += 1
+      @restarts += 1
       return true
     }
   }
@@ -104,7 +104,7 @@ pub fn Table.erase_link(edit self, a: Int, b: Int) -> Bool {
 pub fn Table.set_drain(edit self, dot: Int, is_drain: Bool) {
   if @drains.has(dot) == is_drain { return }
   if is_drain { @drains.push(dot) } else { @drains.retain(each => each != dot) }
-  @changes += 1
+  @restarts += 1
 }
 
 // Returns the piles that some firing counts would leave, without playing them one by one.
@@ -290,7 +290,7 @@ fn check_position(game: Game, table: Table, earlier: [Table]) {
   expect game.move_count() == earlier.size
   expect game.repeats()
     == earlier.reversed()
-      .find_where(was => was.piles == table.piles and was.changes == table.changes)
+      .find_where(was => was.piles == table.piles and was.restarts == table.restarts)
       .map(at => at + 1)
 }
 

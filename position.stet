@@ -44,11 +44,11 @@ pub type BadDrag =
 // need the drawing are lent it, and have to prove that it's the right one.
 pub type Position {
   pub readonly network: ProofOnly<Network>,
-  // How often each dot had fired by the last change, which is a drag or a change to the drawing.
+  // How often each dot had fired by the last restart, which is a drag or a change to the drawing.
   pub readonly carried: ProofOnly<List<Int>>,
-  // The counters that each dot held after the last change, with those put on it by hand since.
+  // The counters that each dot held after the last restart, with those put on it by hand since.
   pub readonly placed: ProofOnly<List<Int>>,
-  // How often each dot has fired since the last change.
+  // How often each dot has fired since the last restart.
   pub readonly recent: ProofOnly<List<Int>>,
   // The counters on each dot. A drain's pile is what it has swallowed.
   pub readonly piles: List<Int>,
@@ -115,7 +115,7 @@ fn begin(network: ProofOnly<Network>, take piles: List<Int>, total: Int) -> Posi
 }
 
 // Returns the same piles as the start of a new game, in which nothing has fired yet.
-pub fn Position.restarted(self) -> Position {
+pub fn Position.as_new_game(self) -> Position {
   claim result.is_on(@network) and result.piles == @piles and result.is_fresh()
   claim every count in result.firings { count == 0 }
 
@@ -123,7 +123,7 @@ pub fn Position.restarted(self) -> Position {
 }
 
 // Returns a new game with the same piles, except that the marked dots are empty.
-pub fn Position.restarted_without(self, marks: [Bool]) -> Position {
+pub fn Position.as_new_game_without(self, marks: [Bool]) -> Position {
   proved require marks.size == @piles.size
   claim result.is_on(@network)
     and result.is_fresh()
@@ -224,7 +224,7 @@ pub spec fn Position.is_fresh(self) -> Bool {
   @placed == @piles and @carried == @firings and every count in @recent { count == 0 }
 }
 
-// Returns, for each dot, whether it has yet to fire since the last change.
+// Returns, for each dot, whether it has yet to fire since the last restart.
 pub fn Position.unfired(self, carried: [Int]) -> List<Bool> {
   proved require carried == @carried
   claim result == @recent.map(count => count == 0)
@@ -247,8 +247,8 @@ pub fn Position.unfired_count(self, carried: [Int]) -> Size {
   unfired
 }
 
-// Returns firing counts for the whole game, less the firings that came before the last change.
-pub spec fn Position.since_change(self, firings: [Int]) -> [Int] {
+// Returns firing counts for the whole game, less the firings that came before the last restart.
+pub spec fn Position.since_restart(self, firings: [Int]) -> [Int] {
   claim result.size == firings.size
     and every dot, count in result { count == firings[dot] - item(@carried, dot) }
 

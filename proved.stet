@@ -27,35 +27,35 @@ pub proof fn forecast_comes_true(forecast: Forecast, start: Position, later: Pos
   }
 }
 
-// A change or a drag leaves a game just where a new one would begin, with that drawing and those
-// piles. This says that their forecasts agree, apart from the counts so far. The claims on the
-// other calls already give their results in terms of the links, the drains and the piles alone.
+// A restart leaves a game just where a new one would begin, with that drawing and those piles. This
+// says that their forecasts agree, apart from the counts so far. The claims on the other calls
+// already give their results in terms of the links, the drains and the piles alone.
 pub proof fn forecast_is_as_in_a_new_game(
-  changed: Position,
+  restarted: Position,
   forecast: Forecast,
   fresh: Position,
   fresh_forecast: Forecast,
 ) {
-  require changed.is_fresh(), forecast.is_true_of(changed)
+  require restarted.is_fresh(), forecast.is_true_of(restarted)
   require every count in fresh.firings { count == 0 }
-  require fresh.network.links == changed.network.links, fresh.piles == changed.piles
-  require fresh.network.is_drain == changed.network.is_drain, fresh_forecast.is_true_of(fresh)
+  require fresh.network.links == restarted.network.links, fresh.piles == restarted.piles
+  require fresh.network.is_drain == restarted.network.is_drain, fresh_forecast.is_true_of(fresh)
 
   claim (forecast is :forever) == (fresh_forecast is :forever)
   claim if forecast is :settles(outcome) and fresh_forecast is :settles(fresh_outcome) {
     outcome.piles == fresh_outcome.piles and every dot, count in outcome.firings {
-      count == changed.firings[dot] + fresh_outcome.firings[dot]
+      count == restarted.firings[dot] + fresh_outcome.firings[dot]
     }
   }
 
-  prove fresh.placed == changed.placed
+  prove fresh.placed == restarted.placed
 
   if forecast is :settles(outcome) {
-    prove settles(fresh.network, fresh.placed, changed.since_change(outcome.firings))
+    prove settles(fresh.network, fresh.placed, restarted.since_restart(outcome.firings))
   }
 
   if fresh_forecast is :settles(outcome) {
-    prove settles(changed.network, changed.placed, fresh.since_change(outcome.firings))
+    prove settles(restarted.network, restarted.placed, fresh.since_restart(outcome.firings))
   }
 }
 

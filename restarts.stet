@@ -1,4 +1,5 @@
-// What undo keeps of a drag or a change to the drawing, and how it takes one back.
+// A restart is a move that drags counters or changes the drawing. This is what undo keeps of one,
+// and how it takes one back.
 import ./network { Network }
 import ./position { Position }
 
@@ -12,19 +13,20 @@ pub type Kind =
   // among the others could need memory, which undo may not have.
   | erased(Box<Network>, Box<Position>)
 
-// Play begins afresh from a change, since the firings before it no longer say how the game can end.
-pub data Change {
+// Play begins afresh from a restart, since the firings before it no longer say how the game can
+// end.
+pub data Restart {
   kind: Kind,
-  // How many of the moves before it were plays, which are those that add counters or fire.
-  plays_before: Size,
+  // How many of the moves before it were turns, which are those that add counters or fire.
+  turns_before: Size,
   before: ProofOnly<Position>,
 }
 
-pub fn Change.undo(take self, edit network: Network, edit now: Position) {
+pub fn Restart.undo(take self, edit network: Network, edit now: Position) {
   proved require now.is_on(network) and @led_to(now)
   claim identical(now, old @before) and now.is_on(network)
 
-  Change { kind, before, .. } = take self
+  Restart { kind, before, .. } = take self
   match take kind {
     :dragged(from, to, count) => now.drag(to, from, count)
     :added_dot => {
@@ -42,8 +44,8 @@ pub fn Change.undo(take self, edit network: Network, edit now: Position) {
   now.go_back(before)
 }
 
-// Returns whether this change is what turned the position before it into `after`.
-pub spec fn Change.led_to(self, after: Position) -> Bool {
+// Returns whether this restart is what led from the position before it to `after`.
+pub spec fn Restart.led_to(self, after: Position) -> Bool {
   has_same_counters = after.piles == @before.piles and after.firings == @before.firings
   match @kind {
     :dragged(from, to, count) =>
