@@ -9,48 +9,14 @@ must terminate
 import ./avalanche { Avalanche }
 import ./comparison { Comparison }
 import ./forecast { Forecast, Overflow, has_countable_links, is_beyond_counting, is_countable }
-import ./history { History }
+import ./moves { Moves }
 import ./network { BadChange, BadInput, Link, Network, is_stray }
 import ./position { BadDrag, Position, Refusal }
-import ./restarts { Kind, Restart }
 import ./rules { item, lacks_dot, lacks_latest_link, link_count, links_between, may_fire }
 
 // A game in progress. Dots are numbered from 0, and a list of numbers has one for each dot.
-pub type Game {
-  network: Network,
-  now: Position,
-  // The position before each turn, which is a move that adds counters or fires.
-  past: History = History.new(),
-  // The other moves, oldest first. Each is a drag or a change to the drawing.
-  restarts: List<Restart> = [],
-}
-  claim @now.is_on(@network) and leads_to(@past.positions, @restarts, @now)
-
-// Returns whether these turns and restarts, taken in order, are the moves that led to `now`.
-spec fn leads_to(past: [Position], restarts: [Restart], now: Position) -> Bool {
-  decreases past.size + restarts.size
-
-  first = if restarts.last() is some(restart) { restart.turns_before } else { 0 }
-  if first < past.size {
-    previous = past[past.size - 1]
-    now.is_on(previous.network)
-      and now.carried == past[first].firings
-      and (every at in first..past.size { is_later(now, past[at]) })
-      and leads_to(past[..past.size - 1], restarts, previous)
-  } else if restarts.last() is some(restart) {
-    first == past.size
-      and now.is_fresh()
-      and restart.led_to(now)
-      and leads_to(past, restarts[..restarts.size - 1], restart.before)
-  } else {
-    now.is_fresh()
-  }
-}
-
-// Each turn adds counters or else fires something, so a game never stands still between restarts.
-spec fn is_later(later: Position, earlier: Position) -> Bool {
-  later.piles.sum() > earlier.piles.sum() or later.has_fired_since(earlier)
-}
+pub type Game { network: Network, now: Position, moves: Moves = Moves.new() }
+  claim @now.is_on(@network) and @moves.lead_to(@now)
 
 // Begins a game with one dot for each of `piles`. `drains` names the dots that swallow counters.
 export fn Game.new(piles: [Int], links: [Link], drains: [Int]) -> Game fails BadInput {
@@ -104,7 +70,7 @@ export fn Game.drains(self) -> List<Int> {
 
 // Returns how many moves can be undone. A move is a call that added or dragged counters, fired
 // something or changed the drawing.
-export fn Game.move_count(self) -> Int { @past.positions.size + @restarts.size }
+export fn Game.move_count(self) -> Int { @moves.count() }
 
 // Returns the dots that can fire, in increasing order.
 export fn Game.ready_dots(self) -> List<Int> {
@@ -126,24 +92,20 @@ export fn Game.is_settled(self) -> Bool {
 // them. It doesn't look at the piles in the middle of an avalanche, or from before the last drag or
 // change to the drawing. No order of firings settles a game that has repeated a position.
 export fn Game.repeats(self) -> Int? {
-  claim (result is none) == every at in @turns_before_restart()..@past.positions.size {
-    @past.positions[at].piles != @piles()
-  }
+  spec turns = @moves.turns.positions
+  spec first = @moves.first_recent_turn()
 
-  claim if result is some(moves) {
-    1 <= moves <= @past.positions.size - @turns_before_restart()
-      and @past.positions[@past.positions.size - moves].piles == @piles()
-      and every at in @past.positions.size - moves + 1..@past.positions.size {
-        @past.positions[at].piles != @piles()
-      }
+  claim (result is none) == every at in first..turns.size { turns[at].piles != @piles() }
+  claim if result is some(ago) {
+    1 <= ago <= turns.size - first
+      and turns[turns.size - ago].piles == @piles()
+      and every at in turns.size - ago + 1..turns.size { turns[at].piles != @piles() }
   }
 
   claim if result is not none { @now.is_endless() }
   claim never panics
 
-  at = try @past.find(@now.piles, first: @turns_before_restart())
-  proof position.repeat_is_endless(@past.positions[at], @now)
-  @past.positions.size - at
+  @moves.repeats(@now)
 }
 
 // Says whether the game will settle if no counters are added or dragged and the drawing stays as it
@@ -155,14 +117,7 @@ export fn Game.forecast(self) -> Forecast fails Overflow {
 
   claim never panics
 
-  // A restart keeps no copy of the counts, but the first turn after it began with them.
-  at_restart = if @turns_before_restart() < @past.positions.size {
-    @past.positions[@turns_before_restart()]
-  } else {
-    @now
-  }
-
-  forecast.of(@network, @now, carried: at_restart.firings)
+  forecast.of(@network, @now, carried: @moves.carried_firings(@now))
 }
 
 // Plays two lists of dots to fire, each from the current position. It makes no move.
@@ -203,9 +158,12 @@ export fn Game.add(edit self, dot: Int, count: Int) fails BadInput {
 
   claim never panics
 
-  before = copy @now
+  // This may turn out not to be a move, so undo's copy waits in `before` while `@now` is edited in
+  // place. Editing the copy and storing it in `@now` would free the lists that the caller was lent,
+  // even in a call that did nothing. No claim would notice that, but hosts/c/lending.c would.
+  before = @now
   @now.add(dot, count)
-  if count > 0 { @past.push(before) }
+  if count > 0 { @moves.record_turn(before) }
 }
 
 // Drags counters from one dot to any other, linked or not, and fires nothing. A drain swallows them
@@ -245,7 +203,7 @@ export fn Game.drag(edit self, from: Int, to: Int, count: Int) fails BadDrag {
   if @network.is_drain[from] { fail :drain }
   if @now.piles[from] < count { fail :short_by(count - @now.piles[from]) }
   if count == 0 or from == to { return }
-  keep(edit @restarts, :dragged(from, to, count), @past, @now)
+  @moves.record_restart(:dragged(from, to, count), @now)
   @now.drag(from, to, count)
 }
 
@@ -270,7 +228,9 @@ export fn Game.fire(edit self, dot: Int) fails Refusal {
   claim never panics except [position.count_is_full]
 
   if @now.refusal(@network, dot) is some(refusal) { fail refusal }
-  @past.push(@now)
+
+  // By now this is sure to be a move, so undo can have its copy at once.
+  @moves.record_turn(@now)
   @now.fire(@network, dot)
 }
 
@@ -281,9 +241,9 @@ export fn Game.fire_wave(edit self) -> List<Int> {
   claim @piles().sum() == old @piles().sum()
   claim never panics except [position.count_is_full]
 
-  before = copy @now
+  before = @now  // As in `add`, this may turn out not to be a move.
   wave = @now.fire_wave(@network)
-  if not wave.is_empty() { @past.push(before) }
+  if not wave.is_empty() { @moves.record_turn(before) }
   wave
 }
 
@@ -301,9 +261,9 @@ export fn Game.run_avalanche(edit self, max_waves: u64) -> Avalanche {
   claim @piles().sum() == old @piles().sum()
   claim never panics except [position.count_is_full]
 
-  before = copy @now
+  before = @now  // As in `add`, this may turn out not to be a move.
   record = avalanche.run(@network, edit @now, max_waves)
-  if not record.waves.is_empty() { @past.push(before) }
+  if not record.waves.is_empty() { @moves.record_turn(before) }
   record
 }
 
@@ -314,7 +274,7 @@ export fn Game.add_dot(edit self) -> Int {
   claim @piles() == old @piles() + [0] and @firings() == old @firings() + [0]
   claim never panics
 
-  keep(edit @restarts, :added_dot, @past, @now)
+  @moves.record_restart(:added_dot, @now)
   @network.add_dot()
   @now.add_dot(@network)
   @now.piles.size - 1
@@ -340,8 +300,9 @@ export fn Game.erase_dot(edit self, dot: Int) fails BadChange {
 
   @check_dot(dot)
   if @now.piles[dot] > 0 { fail :holds_counters(@now.piles[dot]) }
-  network = @network.without_dot(dot)
-  keep(edit @restarts, :erased(Box.of(replace(edit @network, network)), Box.of(@now)), @past, @now)
+  smaller = @network.without_dot(dot)
+  former = replace(edit @network, smaller)
+  @moves.record_erasure(former, @now)
   @now.remove_dot(@network, dot)
 }
 
@@ -360,7 +321,7 @@ export fn Game.draw_link(edit self, a: Int, b: Int) fails BadChange {
 
   @check_dot(a)
   @check_dot(b)
-  keep(edit @restarts, :drew_link, @past, @now)
+  @moves.record_restart(:drew_link, @now)
   @network.draw_link(a, b)
   @now.redraw(@network)
 }
@@ -384,8 +345,9 @@ export fn Game.erase_link(edit self, a: Int, b: Int) fails BadChange {
 
   @check_dot(a)
   @check_dot(b)
-  network = @network.without_link(a, b) else fail :no_such_link
-  keep(edit @restarts, :erased(Box.of(replace(edit @network, network)), Box.of(@now)), @past, @now)
+  smaller = @network.without_link(a, b) else fail :no_such_link
+  former = replace(edit @network, smaller)
+  @moves.record_erasure(former, @now)
   @now.redraw(@network)
 }
 
@@ -409,7 +371,7 @@ export fn Game.set_drain(edit self, dot: Int, is_drain: Bool) fails BadChange {
 
   @check_dot(dot)
   if @network.is_drain[dot] == is_drain { return }
-  keep(edit @restarts, :switched_drain(dot), @past, @now)
+  @moves.record_restart(:switched_drain(dot), @now)
   @network.switch_drain(dot)
   @now.redraw(@network)
 }
@@ -421,38 +383,19 @@ export fn Game.undo(edit self) -> Bool {
   claim never panics
   claim never allocates
 
-  if @past.positions.size > @turns_before_restart() and @past.pop() is some(before) {
-    @now = before
-  } else {
-    restart = @restarts.pop() else return false
-    restart.undo(edit @network, edit @now)
-  }
-
-  true
+  @moves.undo(edit @network, edit @now)
 }
 
 fn Game.check_dot(self, dot: Int) fails BadChange {
   if not 0 <= dot < @now.piles.size { fail :no_such_dot(dot) }
 }
 
-// Keeps what undo needs of a restart. Call it before the restart is made to `now`.
-fn keep(edit restarts: List<Restart>, take kind: Kind, past: History, now: Position) {
-  restarts.push(Restart { kind, turns_before: past.positions.size, before: proof_only(now) })
-}
-
-// Returns how many turns came before the last restart, or 0 if there's been no restart.
-pub fn Game.turns_before_restart(self) -> Size {
-  if @restarts.last() is some(restart) { restart.turns_before } else { 0 }
-}
-
 pub spec fn Game.has_dot(self, dot: Int) -> Bool { 0 <= dot < @piles().size }
 
-// This leaves out the history's hash table, which undo doesn't shrink and no answer depends on.
 pub spec fn Game.is_same_as(self, other: Game) -> Bool {
   identical(@network, other.network)
     and identical(@now, other.now)
-    and identical(@past.positions, other.past.positions)
-    and identical(@restarts, other.restarts)
+    and @moves.are_same_as(other.moves)
 }
 
 pub spec fn Game.is_one_move_after(self, before: Game) -> Bool {
@@ -460,17 +403,9 @@ pub spec fn Game.is_one_move_after(self, before: Game) -> Bool {
 }
 
 pub spec fn Game.is_one_turn_after(self, before: Game) -> Bool {
-  @move_count() == before.move_count() + 1
-    and identical(@past.positions, before.past.positions + [before.now])
-    and identical(@restarts, before.restarts)
+  @moves.are_one_turn_after(before.moves, before.now)
 }
 
 pub spec fn Game.is_one_restart_after(self, before: Game) -> Bool {
-  @move_count() == before.move_count() + 1
-    and identical(@past.positions, before.past.positions)
-    and @restarts.last() is some(restart)
-    and identical(@restarts, before.restarts + [restart])
-    and identical(restart.before, before.now)
-    and @turns_before_restart() == @past.positions.size
-    and @now.is_fresh()
+  @moves.are_one_restart_after(before.moves, before.now) and @now.is_fresh()
 }

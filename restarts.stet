@@ -3,7 +3,8 @@
 import ./network { Network }
 import ./position { Position }
 
-pub type Kind =
+// What a restart did, with as much as undo needs to take it back.
+pub type UndoNote =
   // Where the counters came from, where they went, and how many there were.
   | dragged(Size, Size, Int)
   | added_dot
@@ -13,11 +14,9 @@ pub type Kind =
   // among the others could need memory, which undo may not have.
   | erased(Box<Network>, Box<Position>)
 
-// Play begins afresh from a restart, since the firings before it no longer say how the game can
-// end.
 pub data Restart {
-  kind: Kind,
-  // How many of the moves before it were turns, which are those that add counters or fire.
+  note: UndoNote,
+  // How many of the moves before it were turns.
   turns_before: Size,
   before: ProofOnly<Position>,
 }
@@ -26,8 +25,8 @@ pub fn Restart.undo(take self, edit network: Network, edit now: Position) {
   proved require now.is_on(network) and @led_to(now)
   claim identical(now, old @before) and now.is_on(network)
 
-  Restart { kind, before, .. } = take self
-  match take kind {
+  Restart { note, before, .. } = take self
+  match take note {
     :dragged(from, to, count) => now.drag(to, from, count)
     :added_dot => {
       network.take_back_dot(proof_only(before.network))
@@ -47,7 +46,7 @@ pub fn Restart.undo(take self, edit network: Network, edit now: Position) {
 // Returns whether this restart is what led from the position before it to `after`.
 pub spec fn Restart.led_to(self, after: Position) -> Bool {
   has_same_counters = after.piles == @before.piles and after.firings == @before.firings
-  match @kind {
+  match @note {
     :dragged(from, to, count) =>
       after.is_on(@before.network) and after.is_one_drag_after(@before, from, to, count)
     :added_dot => after.network.is_one_dot_after(@before.network)
