@@ -140,15 +140,29 @@ pub fn Position.as_new_game_without(self, marks: [Bool]) -> Position {
   begin(@network, piles, total)
 }
 
+// The proofs of how a game can end rely on its piles having come from `placed` by the `recent`
+// firings, all on one drawing. A restart breaks that, so they begin again from the piles as they
+// are, and set the counts so far aside. This takes a position's fields and not the position, whose
+// claims don't hold until it returns.
+fn start_afresh(
+  edit carried: ProofOnly<List<Int>>,
+  edit placed: ProofOnly<List<Int>>,
+  edit recent: ProofOnly<List<Int>>,
+  piles: [Int],
+  firings: [Int],
+) {
+  carried = proof_only(firings)
+  placed = proof_only(piles)
+  recent = proof_only(piles.map(_ => 0))
+}
+
 // Carries the piles and the counts over to another drawing of the same dots.
 pub fn Position.redraw(edit self, network: Network) {
   proved require network.size() == @piles.size
   claim @is_on(network) and @is_fresh() and @piles == old @piles and @firings == old @firings
 
   @network = proof_only(network)
-  @carried = proof_only(@firings)
-  @placed = proof_only(@piles)
-  @recent = proof_only(@piles.map(_ => 0))
+  start_afresh(edit @carried, edit @placed, edit @recent, @piles, @firings)
 }
 
 // Carries the piles and the counts over to a drawing with one more dot.
@@ -160,9 +174,7 @@ pub fn Position.add_dot(edit self, network: Network) {
   @piles.push(0)
   @firings.push(0)
   @network = proof_only(network)
-  @carried = proof_only(@firings)
-  @placed = proof_only(@piles)
-  @recent = proof_only(@piles.map(_ => 0))
+  start_afresh(edit @carried, edit @placed, edit @recent, @piles, @firings)
 }
 
 // Carries the piles and the counts over to a drawing that lacks a dot. Each caller has to prove
@@ -175,9 +187,7 @@ pub fn Position.remove_dot(edit self, network: Network, dot: Size) {
   @piles.remove(dot)
   @firings.remove(dot)
   @network = proof_only(network)
-  @carried = proof_only(@firings)
-  @placed = proof_only(@piles)
-  @recent = proof_only(@piles.map(_ => 0))
+  start_afresh(edit @carried, edit @placed, edit @recent, @piles, @firings)
 }
 
 pub fn Position.drag(edit self, from: Size, to: Size, count: Int) {
@@ -187,9 +197,7 @@ pub fn Position.drag(edit self, from: Size, to: Size, count: Int) {
 
   @piles[from] -= count
   @piles[to] += count
-  @carried = proof_only(@firings)
-  @placed = proof_only(@piles)
-  @recent = proof_only(@piles.map(_ => 0))
+  start_afresh(edit @carried, edit @placed, edit @recent, @piles, @firings)
 }
 
 pub spec fn Position.is_one_drag_after(
