@@ -197,11 +197,7 @@ export fn Game.drag(edit self, from: Int, to: Int, count: Int) fails BadDrag {
   claim @firings() == old @firings() and identical(@network, old @network)
   claim never panics
 
-  if not 0 <= from < @now.piles.size { fail :no_such_dot(from) }
-  if not 0 <= to < @now.piles.size { fail :no_such_dot(to) }
-  if count < 0 { fail :negative_count(count) }
-  if @network.is_drain[from] { fail :drain }
-  if @now.piles[from] < count { fail :short_by(count - @now.piles[from]) }
+  @now.check_drag(@network, from, to, count)
   if count == 0 or from == to { return }
   @moves.record_restart(:dragged(from, to, count), @now)
   @now.drag(from, to, count)

@@ -190,6 +190,18 @@ pub fn Position.remove_dot(edit self, network: Network, dot: Size) {
   start_afresh(edit @carried, edit @placed, edit @recent, @piles, @firings)
 }
 
+// Fails with the first reason that a child's drag can't be made. It's apart from `drag` because
+// undo drags counters back, even off a drain.
+pub fn Position.check_drag(self, network: Network, from: Int, to: Int, count: Int) fails BadDrag {
+  proved require @is_on(network)
+
+  if not 0 <= from < @piles.size { fail :no_such_dot(from) }
+  if not 0 <= to < @piles.size { fail :no_such_dot(to) }
+  if count < 0 { fail :negative_count(count) }
+  if network.is_drain[from] { fail :drain }
+  if @piles[from] < count { fail :short_by(count - @piles[from]) }
+}
+
 pub fn Position.drag(edit self, from: Size, to: Size, count: Int) {
   proved require from < @piles.size and to < @piles.size and from != to
   proved require 0 <= count <= @piles[from]
