@@ -8,7 +8,8 @@ must terminate
 
 import ./avalanche { Avalanche }
 import ./comparison { Comparison }
-import ./forecast { Forecast, Overflow, has_countable_links, is_beyond_counting, is_countable }
+import ./forecast { Forecast, Overflow }
+import ./forecast_rules { has_countable_links, is_beyond_counting, is_countable, is_true_of }
 import ./moves { Moves }
 import ./network { BadChange, BadInput, Link, Network, is_stray }
 import ./position { BadDrag, Position, Refusal }
@@ -111,7 +112,7 @@ export fn Game.repeats(self) -> Int? {
 // Says whether the game will settle if no counters are added or dragged and the drawing stays as it
 // is, and if so, how. Its counts include the firings so far. It makes no move.
 export fn Game.forecast(self) -> Forecast fails Overflow {
-  claim if succeeds { result.is_true_of(@now) } else { is_beyond_counting(@now) }
+  claim if succeeds { is_true_of(result, @now) } else { is_beyond_counting(@now) }
   claim if is_countable(@now) { succeeds }
   claim if @now.is_endless() and has_countable_links(@network) { succeeds and result is :forever }
 

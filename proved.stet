@@ -1,6 +1,7 @@
 // Laws about more than one game or call. This file is only here for its proofs.
 import ./chips { Game }
 import ./forecast { Forecast }
+import ./forecast_rules { is_true_of }
 import ./position { Position, Refusal }
 import ./rules { is_at_most, item, may_fire, settles }
 
@@ -17,7 +18,7 @@ pub proof fn order_does_not_matter(settled: Position, other: Position) {
 
 // However a game is played on that drawing after a forecast, it does as the forecast said.
 pub proof fn forecast_comes_true(forecast: Forecast, start: Position, later: Position) {
-  require forecast.is_true_of(start), later.has_same_start(start)
+  require is_true_of(forecast, start), later.has_same_start(start)
 
   claim match forecast {
     :settles(outcome) => is_at_most(later.firings, outcome.firings)
@@ -36,10 +37,10 @@ pub proof fn forecast_is_as_in_a_new_game(
   fresh: Position,
   fresh_forecast: Forecast,
 ) {
-  require restarted.is_fresh(), forecast.is_true_of(restarted)
+  require restarted.is_fresh(), is_true_of(forecast, restarted)
   require every count in fresh.firings { count == 0 }
   require fresh.network.links == restarted.network.links, fresh.piles == restarted.piles
-  require fresh.network.is_drain == restarted.network.is_drain, fresh_forecast.is_true_of(fresh)
+  require fresh.network.is_drain == restarted.network.is_drain, is_true_of(fresh_forecast, fresh)
 
   claim (forecast is :forever) == (fresh_forecast is :forever)
   claim if forecast is :settles(outcome) and fresh_forecast is :settles(fresh_outcome) {
