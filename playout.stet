@@ -22,28 +22,32 @@ pub fn play_out(network: Network, pieces: Pieces, start: Position, carried: [Int
   claim terminates
   claim never panics
 
-  var now = start, checked_when_unfired = -1
+  // `has_whole_piece_fired` is slow, and its answer only changes when a dot fires for the first
+  // time since the last restart. So it's asked again only once fewer dots are unfired than last
+  // time.
+  var now = start, unfired_when_asked: Size? = none
 
-  // These are the recent firing counts as they were before the latest sweep.
-  spec var checked = start.recent
+  // The recent firing counts before the latest sweep, when no whole piece had fired.
+  spec var recent_before_sweep = start.recent
   while not now.is_settled(network) {
-    invariant checked_when_unfired == -1
-      or (checked_when_unfired == checked.count(count => count == 0)
-        and is_at_most(checked, now.recent)
-        and (every count in checked { count >= 0 })
-        and all_reach_unfired(now.network.links, checked))
+    invariant if unfired_when_asked is some(unfired) {
+      unfired == recent_before_sweep.count(count => count == 0)
+        and is_at_most(recent_before_sweep, now.recent)
+        and (every count in recent_before_sweep { count >= 0 })
+        and all_reach_unfired(now.network.links, recent_before_sweep)
+    }
+
     decreases now.piles.size * Int.max_value() - now.firings.sum()
 
     proof sum_bounds(now.firings, count => count, 0, Int.max_value())
 
-    // The answer can only change when a dot fires for the first time since the last restart.
     unfired = now.unfired_count(carried)
-    if unfired != checked_when_unfired and has_whole_piece_fired(pieces, now, carried) {
-      return :forever
+    if unfired != unfired_when_asked {
+      if has_whole_piece_fired(pieces, now, carried) { return :forever }
+      unfired_when_asked = unfired
     }
 
-    checked_when_unfired = unfired
-    spec checked = now.recent
+    spec recent_before_sweep = now.recent
     proof tardos.counts_are_bounded(now.network.links, now.placed, now.recent)
     fired = sweep(network, edit now)
     if fired < now.piles.size / dots_worth_a_firing { follow(network, edit now) }
@@ -78,10 +82,7 @@ fn sweep(network: Network, edit now: Position) -> Size fails Overflow {
       or (identical(now, old now) and every earlier in 0..dot { not now.is_ready(earlier) })
 
     if now.refusal(network, dot) is not none { continue }
-    times = now.piles[dot] / network.neighbors[dot].size
-    proof lemmas.legal_firing_is_unavoidable(now.network, now.placed, now.recent, dot, times)
-    if times > Int.max_value() - now.firings[dot] { fail :too_many_firings }
-    now.fire(network, dot, times)
+    if not fire_all_it_can(network, edit now, dot) { fail :too_many_firings }
     fired += 1
   }
 
@@ -113,11 +114,9 @@ fn follow(network: Network, edit now: Position) {
     decreases work_left
 
     dot = queue[next]
-    neighbors = network.neighbors[dot]
-    times = now.piles[dot] / neighbors.size
-    if times > Int.max_value() - now.firings[dot] { return }  // The next sweep reports this.
+    if not fire_all_it_can(network, edit now, dot) { return }  // The next sweep reports this.
 
-    now.fire(network, dot, times)
+    neighbors = network.neighbors[dot]
     next += 1
     is_waiting[dot] = false
     work_left -= neighbors.size
@@ -130,6 +129,18 @@ fn follow(network: Network, edit now: Position) {
       }
     }
   }
+}
+
+// Fires a ready dot as often as its pile allows, all at once. Returns false, and fires nothing, if
+// its count would overflow.
+fn fire_all_it_can(network: Network, edit now: Position, dot: Size) -> Bool {
+  proved require now.is_on(network) and now.is_ready(dot)
+
+  times = now.piles[dot] / network.neighbors[dot].size
+  proof lemmas.legal_firing_is_unavoidable(now.network, now.placed, now.recent, dot, times)
+  if times > Int.max_value() - now.firings[dot] { return false }
+  now.fire(network, dot, times)
+  true
 }
 
 // A dot that's ready stays ready until it fires.
