@@ -1,7 +1,5 @@
 // The drawing: dots, the links between them, and which dots are drains.
-import ./rules {
-  Region, is_closed, is_increasing, lacks_dot, lacks_latest_link, link_count, links_between,
-}
+import ./rules { is_increasing, lacks_dot, lacks_latest_link, link_count, links_between }
 
 // A line between two dots, which carries counters both ways. Dots are numbered from 0.
 pub data Link { a: Int, b: Int }
@@ -209,11 +207,4 @@ pub spec fn Network.are_drains(self, dots: [Int]) -> Bool {
   is_increasing(dots)
     and (every dot in dots { 0 <= dot < @is_drain.size })
     and (every dot, is_drain in @is_drain { dots.has(dot) == is_drain })
-}
-
-// Returns whether every mark has a path to one of `sources`, so that no closed region parts them.
-pub spec fn Network.is_within_reach(self, marks: [Bool], sources: [Bool]) -> Bool {
-  every region: Region {
-    if is_closed(@links, region) and region.covers(sources) { region.covers(marks) }
-  }
 }

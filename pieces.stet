@@ -1,6 +1,6 @@
 // The connected pieces of a drawing. No counter ever passes from one to another.
 import ./network { Link, Network }
-import ./rules { Region, is_closed, links_between }
+import ./rules { Region, is_closed, is_within_reach, links_between }
 
 pub type Pieces {
   pub readonly network: ProofOnly<Network>,
@@ -29,7 +29,7 @@ pub fn Pieces.new(network: Network) -> Pieces {
     invariant leaders.size == network.size() and waiting.is_empty()
     invariant every each, leader in leaders { leader == each or leader < min(first, each) }
     invariant every each, leader in leaders {
-      leader >= first or has_spread(network, leaders, each)
+      leader >= first or is_dot_done(network, leaders, each)
     }
 
     invariant reach_their_leaders(network.links, leaders)
@@ -37,17 +37,17 @@ pub fn Pieces.new(network: Network) -> Pieces {
     if leaders[first] == first { waiting.push(first) }
     while waiting.pop() is some(dot) {
       decreases waiting.size + leaders.count(leader => leader > first)
-      invariant is_spreading(network, leaders, first, waiting)
+      invariant is_search_sound(network, leaders, first, waiting)
       invariant every each, leader in leaders {
-        leader > first or has_spread(network, leaders, each) or waiting.has(each)
+        leader > first or is_dot_done(network, leaders, each) or waiting.has(each)
       }
 
       spec left = waiting.size + leaders.count(leader => leader > first)
       for at, neighbor in network.neighbors[dot] {
         invariant waiting.size + leaders.count(leader => leader > first) == left
-        invariant is_spreading(network, leaders, first, waiting) and leaders[dot] == first
+        invariant is_search_sound(network, leaders, first, waiting) and leaders[dot] == first
         invariant every each, leader in leaders {
-          leader > first or has_spread(network, leaders, each) or waiting.has(each) or each == dot
+          leader > first or is_dot_done(network, leaders, each) or waiting.has(each) or each == dot
         }
 
         invariant every each in network.neighbors[dot][..at] { leaders[each] <= first }
@@ -69,11 +69,15 @@ pub fn Pieces.new(network: Network) -> Pieces {
   Pieces { network: proof_only(network), leaders }
 }
 
-spec fn has_spread(network: Network, leaders: [Size], dot: Int) -> Bool {
+// Returns whether the search has finished with one dot, so that each of its neighbors has its
+// leader or a lower one.
+spec fn is_dot_done(network: Network, leaders: [Size], dot: Int) -> Bool {
   every neighbor in network.neighbors[dot] { leaders[neighbor] <= leaders[dot] }
 }
 
-spec fn is_spreading(network: Network, leaders: [Size], first: Int, waiting: [Size]) -> Bool {
+// Returns whether the whole search is in order, partway through the piece that `first` leads. Each
+// dot leads itself or has been reached from its leader, and the waiting dots are all in that piece.
+spec fn is_search_sound(network: Network, leaders: [Size], first: Int, waiting: [Size]) -> Bool {
   leaders.size == network.size()
     and (every each, leader in leaders { leader == each or leader <= min(first, each) })
     and (every each in waiting { each < leaders.size and leaders[each] == first })
@@ -92,11 +96,11 @@ pub fn Pieces.spread(self, marks: [Bool]) -> List<Bool> {
     every other in 0..dot { @leaders[other] != leader or result[other] == result[dot] }
   }
 
-  claim @network.is_within_reach(result, marks)
+  claim is_within_reach(@network.links, result, marks)
 
   var has_mark = List.filled(marks.size, false)
   for dot, is_marked in marks {
-    invariant has_mark.size == marks.size and @network.is_within_reach(has_mark, marks)
+    invariant has_mark.size == marks.size and is_within_reach(@network.links, has_mark, marks)
     invariant every each in 0..dot {
       if marks[each] { has_mark[@leaders[each]] }
     }

@@ -104,6 +104,13 @@ pub spec fn is_closed(links: [Link], region: Region) -> Bool {
   every link in links { region.has.get(link.a) == region.has.get(link.b) }
 }
 
+// Returns whether every mark has a path to one of `sources`, so that no closed region parts them.
+pub spec fn is_within_reach(links: [Link], marks: [Bool], sources: [Bool]) -> Bool {
+  every region: Region {
+    if is_closed(links, region) and region.covers(sources) { region.covers(marks) }
+  }
+}
+
 // Returns whether every dot has a path to one that hasn't fired. That's so if the only closed
 // region with all of the unfired dots is the whole drawing.
 pub spec fn all_reach_unfired(links: [Link], firings: [Int]) -> Bool {

@@ -4,8 +4,8 @@ import ./lemmas { gains_subtract, minus }
 import ./network { Link, Network }
 import ./position { Position }
 import ./rules {
-  Plan, Region, gain, is_at_most, is_closed, item, link_count, may_fire, never_settles, pile_after,
-  settles,
+  Plan, Region, gain, is_at_most, is_closed, is_within_reach, item, link_count, may_fire,
+  never_settles, pile_after, settles,
 }
 
 pub spec fn never_fires(network: Network, dot: Int) -> Bool {
@@ -184,7 +184,7 @@ pub spec fn is_split(
   piles.size == network.size()
     and sinks.size == piles.size
     and marks.size == piles.size
-    and network.is_within_reach(marks, sinks)
+    and is_within_reach(network.links, marks, sinks)
     and is_at_most(trapped, piles)
     and every dot, is_marked in marks { is_marked or trapped[dot] == piles[dot] }
 }
