@@ -114,10 +114,10 @@ These hold for every network and every sequence of calls. Where one says how a g
 The proofs are about the Stet source, and stop at the C interface. They suppose that there's enough memory, and don't say how long a call takes.
 
 ## What's only tested
-- How fast `forecast` is. The tests give it piles of up to 2^63 - 1 on small drawings, and 20,000 counters on a large one. hosts/c/forecasting.c allows a second each for crowded pieces and long avalanches, drawn at random and numbered in several ways.
-- How fast `repeats` is, which hosts/c/repeating.c asks after each move of some long games. The seven rings were timed by hand.
-- The time and memory that changes take. hosts/c/growing.c draws the 101 by 101 grid, and weighs changes to drawings that are made at random. hosts/c/redrawing.c makes a thousand on the grid of 400 dots, with erasures among them, and the other drawing was measured by hand.
-- That a drag keeps little memory. hosts/c/dragging.c compares 400 dots with no links and with 79,800.
+- How fast `forecast` is. The tests give it piles of up to 2^63 - 1 on small drawings, and 20,000 counters on a large one. hosts/c/forecast_speed.c allows a second each for crowded pieces and long avalanches, drawn at random and numbered in several ways.
+- How fast `repeats` is, which hosts/c/repeat_speed.c asks after each move of some long games. The seven rings were timed by hand.
+- The time and memory that changes take. hosts/c/drawing_costs.c draws the 101 by 101 grid, and weighs changes to drawings that are made at random. hosts/c/erasing_costs.c makes a thousand on the grid of 400 dots, with erasures among them, and the other drawing was measured by hand.
+- That a drag keeps little memory. hosts/c/dragging_costs.c compares 400 dots with no links and with 79,800.
 - That an avalanche taken in pieces comes to an end, if you ask `repeats` between them.
 - The C interface, which the programs in hosts/c and the sample above call. All but the three big ones in test/big_games.sh run under the address and undefined-behavior sanitizers. Those watch the C code and the blocks that the library allocates, but not the library's own reads and writes.
 - That the lent piles, firings and links last through refused calls, calls that do nothing and questions (hosts/c/lending.c).

@@ -10,14 +10,12 @@ build() {
     -iquote dist/c "$1" dist/c/chips_rt.c dist/c/libchips.a -pthread -o "dist/$2"
 }
 
-for program in tests lending memory large redrawing dragging demo; do build "hosts/c/$program.c" "$program"; done
+for program in tests lending memory waves_match_forecast erasing_costs dragging_costs; do
+  build "hosts/c/$program.c" "$program"
+  "dist/$program"
+done
 
-dist/tests
-dist/lending
-dist/memory
-dist/large
-dist/redrawing
-dist/dragging
+build hosts/c/demo.c demo
 dist/demo > dist/demo.txt
 diff hosts/c/demo.txt dist/demo.txt
 

@@ -1,5 +1,7 @@
 // Draws big tables a move at a time, and checks the time and the memory that it takes.
-#include "big.h"
+#include "drawing.h"
+#include "random.h"
+#include "timer.h"
 
 // ---- An allocator that can be switched off ----
 

@@ -1,21 +1,7 @@
-// What the tests of big games share: drawings, numbers drawn at random, and a limit on time.
+// Builds a drawing for a test. Each shape is added beside what's there, and its first dot is returned.
 #pragma once
-#include <signal.h>
-#include <sys/time.h>
-#include <time.h>
-#include <unistd.h>
 #include "chips.h"
 #include "expect.h"
-
-// ---- Numbers that look random, but are the same in each run ----
-
-static inline int between(int low, int high) {
-  static uint64_t state;
-  state = state * 6364136223846793005u + 1442695040888963407u;
-  return low + (int)((state >> 33) % (uint64_t)(high - low + 1));
-}
-
-// ---- Drawings. Each shape is added beside what's there, and its first dot is returned. ----
 
 enum { MOST_DOTS = 300000, MOST_LINKS = 1000000 };
 
@@ -76,23 +62,3 @@ static inline chips_Game begin_game(void) {
   EXPECT(made.kind == chips_GameOrBadInput_ok);
   return made.ok;
 }
-
-// ---- Time. It's the processor's, so that a busy machine doesn't fail a test. ----
-
-static inline double seconds_used(void) { return (double)clock() / CLOCKS_PER_SEC; }
-
-static char too_slow[200];
-
-static inline void give_up(int signal_number) {
-  (void)signal_number;
-  _exit(write(STDERR_FILENO, too_slow, strlen(too_slow)) < 0 ? 2 : 1);
-}
-
-// Ends the test unless `stop_timer` is called within this time. A call that's running is cut short.
-static inline void start_timer(int seconds, const char *what, int which) {
-  snprintf(too_slow, sizeof too_slow, "%s %d took over %d s\n", what, which, seconds);
-  signal(SIGPROF, give_up);
-  EXPECT(setitimer(ITIMER_PROF, &(struct itimerval){.it_value = {.tv_sec = seconds}}, NULL) == 0);
-}
-
-static inline void stop_timer(void) { EXPECT(setitimer(ITIMER_PROF, &(struct itimerval){0}, NULL) == 0); }

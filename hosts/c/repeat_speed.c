@@ -1,5 +1,7 @@
 // Asks for a repeat after each move of a long game, and checks that the asking stays quick.
-#include "big.h"
+#include "drawing.h"
+#include "random.h"
+#include "timer.h"
 
 static void fire_wave(chips_Game *game) {
   chips_IntList wave = chips_Game_fire_wave(game);

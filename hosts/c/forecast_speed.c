@@ -1,5 +1,7 @@
 // Forecasts big games that take little work to decide, and checks that each takes under a second.
-#include "big.h"
+#include "drawing.h"
+#include "random.h"
+#include "timer.h"
 
 static chips_Forecast quick_forecast(const char *what, int which) {
   chips_Game game = begin_game();
