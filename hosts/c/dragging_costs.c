@@ -1,22 +1,10 @@
 // Makes a thousand drags on 400 dots, and checks that what they keep for undo doesn't depend on the links.
-#include "chips.h"
-#include "expect.h"
+#include "costs.h"
+#include "drawing.h"
 
-enum { DOT_COUNT = 400, MOST_LINKS = DOT_COUNT * (DOT_COUNT - 1) / 2, DRAGS = 1000 };
+enum { DOT_COUNT = 400, DRAGS = 1000 };
 
-// README.md gives this as the most that a drag costs.
-enum { BYTES_A_DRAG = 300 };
-
-static int64_t piles[DOT_COUNT] = {DRAGS};
-static chips_Link links[MOST_LINKS];
 static chips_Game game;
-
-static void begin(size_t link_count) {
-  chips_GameOrBadInput made = chips_Game_new(
-    (chips_IntSlice){piles, DOT_COUNT}, (chips_LinkSlice){links, link_count}, (chips_IntSlice){0});
-  EXPECT(made.kind == chips_GameOrBadInput_ok);
-  game = made.ok;
-}
 
 // Deals dot 0's counters out to the other dots, one at a time.
 static void deal(void) {
@@ -29,13 +17,13 @@ static void deal(void) {
 
 static void undo_and_finish(void) {
   for (int step = 0; step < DRAGS; step++) EXPECT(chips_Game_undo(&game));
-  EXPECT(!chips_Game_undo(&game) && are_equal(chips_Game_piles(&game), (chips_IntSlice){piles, DOT_COUNT}));
+  EXPECT(!chips_Game_undo(&game) && are_equal(chips_Game_piles(&game), drawn_piles()));
   chips_drop_Game(&game);
 }
 
-static size_t bytes_kept(size_t link_count) {
+static size_t bytes_kept(void) {
   chips_Heap heap = {0};
-  EXPECT(chips_TRY(&heap, begin(link_count)) == chips_RETURNED);
+  EXPECT(chips_TRY(&heap, game = begin_drawn_game()) == chips_RETURNED);
   size_t before = heap.size;
   EXPECT(chips_TRY(&heap, deal()) == chips_RETURNED);
   size_t kept = heap.size - before;
@@ -44,13 +32,14 @@ static size_t bytes_kept(size_t link_count) {
 }
 
 int main(void) {
-  size_t link_count = 0;
+  drawing.piles[add_dots(DOT_COUNT, 0)] = DRAGS;
+  size_t kept_without_links = bytes_kept();
   for (int a = 0; a < DOT_COUNT; a++) {
-    for (int b = 0; b < a; b++) links[link_count++] = (chips_Link){.a = a, .b = b};
+    for (int b = 0; b < a; b++) add_link(a, b);
   }
 
-  size_t kept = bytes_kept(MOST_LINKS);
+  size_t kept = bytes_kept();
   printf("Each of %d drags kept %zu bytes.\n", DRAGS, kept / DRAGS);
-  EXPECT(kept == bytes_kept(0));
-  EXPECT(0 < kept && kept <= DRAGS * BYTES_A_DRAG);
+  EXPECT(kept == kept_without_links);
+  EXPECT(0 < kept && kept <= DRAGS * BYTES_A_MOVE);
 }

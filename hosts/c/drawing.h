@@ -42,23 +42,31 @@ static inline int add_ring(int count, int64_t pile) {
   return first;
 }
 
-// The grid is numbered row by row, and has a drain at each dot on its edge.
+// The grid is numbered row by row.
 static inline int add_grid(int side) {
   int first = add_dots(side * side, 0);
   for (int at = 0; at < side * side; at++) {
-    int x = at % side, y = at / side, dot = first + at;
-    if (x > 0) add_link(dot, dot - 1);
-    if (y > 0) add_link(dot, dot - side);
-    if (x == 0 || y == 0 || x == side - 1 || y == side - 1) add_drain(dot);
+    if (at % side > 0) add_link(first + at, first + at - 1);
+    if (at / side > 0) add_link(first + at, first + at - side);
   }
 
   return first;
 }
 
-static inline chips_Game begin_game(void) {
-  chips_GameOrBadInput made = chips_Game_new(
-    (chips_IntSlice){drawing.piles, drawing.dot_count}, (chips_LinkSlice){drawing.links, drawing.link_count},
-    (chips_IntSlice){drawing.drains, drawing.drain_count});
-  EXPECT(made.kind == chips_GameOrBadInput_ok);
-  return made.ok;
+// This grid has a drain at each dot on its edge.
+static inline int add_drained_grid(int side) {
+  int first = add_grid(side);
+  for (int at = 0; at < side * side; at++) {
+    int x = at % side, y = at / side;
+    if (x == 0 || y == 0 || x == side - 1 || y == side - 1) add_drain(first + at);
+  }
+
+  return first;
+}
+
+static inline chips_IntSlice drawn_piles(void) { return (chips_IntSlice){drawing.piles, drawing.dot_count}; }
+
+static inline chips_Game begin_drawn_game(void) {
+  return begin_game(drawn_piles(), (chips_LinkSlice){drawing.links, drawing.link_count},
+                    (chips_IntSlice){drawing.drains, drawing.drain_count});
 }

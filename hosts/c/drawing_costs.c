@@ -1,4 +1,5 @@
 // Draws big tables a move at a time, and checks the time and the memory that it takes.
+#include "costs.h"
 #include "drawing.h"
 #include "random.h"
 #include "timer.h"
@@ -11,8 +12,6 @@ static void *allocate(size_t size) { return has_memory ? malloc(size) : NULL; }
 static void *allocate_zeros(size_t size) { return has_memory ? calloc(1, size) : NULL; }
 static void *resize(void *block, size_t size) { return has_memory ? realloc(block, size) : NULL; }
 
-static bool is_ok(chips_NothingOrBadChange changed) { return changed.kind == chips_NothingOrBadChange_ok; }
-
 static chips_Outcome outcome_of(const chips_Game *game) {
   chips_ForecastOrOverflow forecast = chips_Game_forecast(game);
   EXPECT(forecast.kind == chips_ForecastOrOverflow_ok && forecast.ok.kind == chips_Forecast_settles);
@@ -21,8 +20,8 @@ static chips_Outcome outcome_of(const chips_Game *game) {
 
 static void draw_the_grid(void) {
   clear_drawing();
-  chips_Game game = begin_game();
-  add_grid(101);
+  chips_Game game = begin_drawn_game();
+  add_drained_grid(101);
 
   start_timer(10, "Drawing a grid of side", 101);
   for (size_t dot = 0; dot < drawing.dot_count; dot++) EXPECT(chips_Game_add_dot(&game) == (int64_t)dot);
@@ -39,7 +38,7 @@ static void draw_the_grid(void) {
 
   EXPECT(chips_Game_add(&game, 5100, 20000).kind == chips_NothingOrBadInput_ok);
   drawing.piles[5100] = 20000;
-  chips_Game given = begin_game();
+  chips_Game given = begin_drawn_game();
   chips_Outcome outcome = outcome_of(&game), expected = outcome_of(&given);
   EXPECT(are_equal(SLICE(outcome.piles), SLICE(expected.piles)));
   EXPECT(are_equal(SLICE(outcome.firings), SLICE(expected.firings)));
@@ -62,9 +61,6 @@ static void test_the_grid(void) {
   draw_the_grid();
 }
 
-// README.md gives these as the most that a move keeps, and as the room that a drawing takes to grow.
-enum { BYTES_A_MOVE = 300, BYTES_A_DOT_IN_PLAY = 16, ROOM_A_DOT = 100, ROOM_A_LINK = 50 };
-
 // Makes a move or an undo at random, and returns how much it may keep.
 static size_t take_a_step(chips_Game *game) {
   int last = (int)chips_Game_piles(game).size - 1, choice = between(0, 99);
@@ -81,7 +77,7 @@ static size_t take_a_step(chips_Game *game) {
     return 0;
   } else {
     EXPECT(chips_Game_add(game, between(0, last), 1).kind == chips_NothingOrBadInput_ok);
-    return BYTES_A_MOVE + BYTES_A_DOT_IN_PLAY * (size_t)(last + 1);
+    return BYTES_A_MOVE + TURN_BYTES_A_DOT * (size_t)(last + 1);
   }
 
   return BYTES_A_MOVE;
@@ -99,7 +95,7 @@ static void test_drawn_game(void) {
   }
 
   chips_Heap heap = {0};
-  EXPECT(chips_TRY(&heap, game = begin_game()) == chips_RETURNED);
+  EXPECT(chips_TRY(&heap, game = begin_drawn_game()) == chips_RETURNED);
   allowed = heap.size + ROOM_A_DOT * drawing.dot_count + ROOM_A_LINK * drawing.link_count;
   for (volatile int step = 0; step < 3000; step++) {
     EXPECT(chips_TRY(&heap, allowed += take_a_step(&game)) == chips_RETURNED);

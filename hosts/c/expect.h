@@ -1,4 +1,4 @@
-// What the C tests share.
+// The checks that all of the C tests share.
 #pragma once
 #include <stdio.h>
 #include <stdlib.h>
@@ -32,4 +32,13 @@ static inline bool are_equal(chips_IntSlice a, chips_IntSlice b) {
 static inline bool has_links(const chips_Game *game, const chips_Link *expected, size_t size) {
   chips_LinkSlice links = chips_Game_links(game);
   return links.size == size && memcmp(links.data, expected, size * sizeof(chips_Link)) == 0;
+}
+
+static inline bool is_ok(chips_NothingOrBadChange changed) { return changed.kind == chips_NothingOrBadChange_ok; }
+
+// Begins a game, and checks that it was accepted.
+static inline chips_Game begin_game(chips_IntSlice piles, chips_LinkSlice links, chips_IntSlice drains) {
+  chips_GameOrBadInput made = chips_Game_new(piles, links, drains);
+  EXPECT(made.kind == chips_GameOrBadInput_ok);
+  return made.ok;
 }

@@ -4,7 +4,7 @@
 #include "timer.h"
 
 static chips_Forecast quick_forecast(const char *what, int which) {
-  chips_Game game = begin_game();
+  chips_Game game = begin_drawn_game();
   start_timer(1, what, which);
   chips_ForecastOrOverflow forecast = chips_Game_forecast(&game);
   stop_timer();

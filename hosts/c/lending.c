@@ -94,8 +94,8 @@ static void test_refused_drags(chips_Game *game) {
 
 static void test_calls_that_do_nothing(chips_Game *game) {
   Loan loan = borrow(game);
-  EXPECT(chips_Game_set_drain(game, 2, true).kind == chips_NothingOrBadChange_ok && lasts(&loan, game));
-  EXPECT(chips_Game_set_drain(game, 1, false).kind == chips_NothingOrBadChange_ok && lasts(&loan, game));
+  EXPECT(is_ok(chips_Game_set_drain(game, 2, true)) && lasts(&loan, game));
+  EXPECT(is_ok(chips_Game_set_drain(game, 1, false)) && lasts(&loan, game));
   EXPECT(chips_Game_add(game, 0, 0).kind == chips_NothingOrBadInput_ok && lasts(&loan, game));
   EXPECT(chips_Game_drag(game, 3, 0, 0).kind == chips_NothingOrBadDrag_ok && lasts(&loan, game));
   EXPECT(chips_Game_drag(game, 3, 3, 5).kind == chips_NothingOrBadDrag_ok && lasts(&loan, game));
@@ -123,15 +123,14 @@ static void test_questions(const chips_Game *game) {
 
   // This is how a caller begins a second game from this position.
   chips_IntList drains = chips_Game_drains(game);
-  chips_GameOrBadInput second = chips_Game_new(loan.piles, loan.links, SLICE(drains));
-  EXPECT(second.kind == chips_GameOrBadInput_ok);
-  EXPECT(chips_Game_add(&second.ok, 1, 1).kind == chips_NothingOrBadInput_ok);
+  chips_Game second = begin_game(loan.piles, loan.links, SLICE(drains));
+  EXPECT(chips_Game_add(&second, 1, 1).kind == chips_NothingOrBadInput_ok);
 
   chips_drop_IntList(&drains);
   chips_drop_IntList(&ready);
   chips_drop_Comparison(&comparison);
   chips_drop_Forecast(&forecast.ok);
-  chips_drop_Game(&second.ok);
+  chips_drop_Game(&second);
   EXPECT(lasts(&loan, game));
 }
 
@@ -144,9 +143,8 @@ static void test_all(chips_Game *game) {
 }
 
 int main(void) {
-  chips_GameOrBadInput made = chips_Game_new(INTS(0, 0, 0, 5), row, INTS(2));
-  EXPECT(made.kind == chips_GameOrBadInput_ok);
-  chips_Game *game = &made.ok;
+  chips_Game begun = begin_game(INTS(0, 0, 0, 5), row, INTS(2));
+  chips_Game *game = &begun;
   test_all(game);  // It's settled, with nothing to undo.
 
   EXPECT(chips_Game_add(game, 0, 1).kind == chips_NothingOrBadInput_ok);
@@ -158,8 +156,8 @@ int main(void) {
   EXPECT(chips_Game_undo(game));
   test_all(game);
 
-  EXPECT(chips_Game_set_drain(game, 3, true).kind == chips_NothingOrBadChange_ok);
-  EXPECT(chips_Game_set_drain(game, 3, false).kind == chips_NothingOrBadChange_ok);
+  EXPECT(is_ok(chips_Game_set_drain(game, 3, true)));
+  EXPECT(is_ok(chips_Game_set_drain(game, 3, false)));
   test_all(game);  // The drawing has been changed, and changed back.
 
   EXPECT(chips_Game_drag(game, 0, 1, 1).kind == chips_NothingOrBadDrag_ok);

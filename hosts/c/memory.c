@@ -3,8 +3,7 @@
 #include <sys/resource.h>
 #include <sys/wait.h>
 #include <unistd.h>
-#include "chips.h"
-#include "expect.h"
+#include "drawing.h"
 
 // ---- An allocator that runs dry when it's told to ----
 
@@ -44,17 +43,13 @@ static void release(void *block) {
 
 // ---- A game, and the calls to try on it ----
 
-// A row of dots whose first is a drain.
 enum { DOT_COUNT = 8 };
-static int64_t piles[DOT_COUNT] = {0, 3, 2};
-static chips_Link links[DOT_COUNT - 1];
 
+// Begins a game on the row that `main` drew, and makes one move.
 static chips_Game begin(void) {
-  chips_GameOrBadInput made = chips_Game_new(
-    (chips_IntSlice){piles, DOT_COUNT}, (chips_LinkSlice){links, DOT_COUNT - 1}, INTS(0));
-  EXPECT(made.kind == chips_GameOrBadInput_ok);
-  EXPECT(chips_Game_fire(&made.ok, 1).kind == chips_NothingOrRefusal_ok);
-  return made.ok;
+  chips_Game game = begin_drawn_game();
+  EXPECT(chips_Game_fire(&game, 1).kind == chips_NothingOrRefusal_ok);
+  return game;
 }
 
 // Checks that a game from `begin` is as it was, and can still be played. Then it frees the game.
@@ -63,7 +58,7 @@ static void finish(chips_Game *game) {
   EXPECT(HOLDS(first_four, 1, 1, 3, 0) && chips_Game_move_count(game) == 1);
   EXPECT(chips_Game_fire(game, 2).kind == chips_NothingOrRefusal_ok);
   EXPECT(chips_Game_undo(game) && chips_Game_undo(game));
-  EXPECT(are_equal(chips_Game_piles(game), (chips_IntSlice){piles, DOT_COUNT}));
+  EXPECT(are_equal(chips_Game_piles(game), drawn_piles()));
   chips_drop_Game(game);
 }
 
@@ -103,13 +98,13 @@ static void make(Call call, chips_Game *game) {
   } else if (call == ADD_DOT) {
     EXPECT(chips_Game_add_dot(game) == DOT_COUNT);
   } else if (call == ERASE_DOT) {
-    EXPECT(chips_Game_erase_dot(game, 3).kind == chips_NothingOrBadChange_ok);
+    EXPECT(is_ok(chips_Game_erase_dot(game, 3)));
   } else if (call == DRAW_LINK) {
-    EXPECT(chips_Game_draw_link(game, 1, 3).kind == chips_NothingOrBadChange_ok);
+    EXPECT(is_ok(chips_Game_draw_link(game, 1, 3)));
   } else if (call == ERASE_LINK) {
-    EXPECT(chips_Game_erase_link(game, 1, 2).kind == chips_NothingOrBadChange_ok);
+    EXPECT(is_ok(chips_Game_erase_link(game, 1, 2)));
   } else if (call == SET_DRAIN) {
-    EXPECT(chips_Game_set_drain(game, 3, true).kind == chips_NothingOrBadChange_ok);
+    EXPECT(is_ok(chips_Game_set_drain(game, 3, true)));
   } else {
     chips_Avalanche avalanche = chips_Game_run_avalanche(game, 100);
     EXPECT(avalanche.ending.kind == chips_Ending_settled);
@@ -193,9 +188,9 @@ static bool test_undo_after_question(Call call, long allocations) {
   static chips_Game game;
   game = begin();
   make(ADD_DOT, &game);
-  EXPECT(chips_Game_draw_link(&game, DOT_COUNT - 1, DOT_COUNT).kind == chips_NothingOrBadChange_ok);
-  EXPECT(chips_Game_set_drain(&game, 0, false).kind == chips_NothingOrBadChange_ok);
-  EXPECT(chips_Game_set_drain(&game, 0, true).kind == chips_NothingOrBadChange_ok);
+  EXPECT(is_ok(chips_Game_draw_link(&game, DOT_COUNT - 1, DOT_COUNT)));
+  EXPECT(is_ok(chips_Game_set_drain(&game, 0, false)));
+  EXPECT(is_ok(chips_Game_set_drain(&game, 0, true)));
 
   allocations_left = allocations;
   chips_TryStatus status = chips_TRY(NULL, make(call, &game));
@@ -224,7 +219,10 @@ static void test_without_try(void) {
 int main(void) {
   static const chips_Allocator allocator = {allocate, allocate_zeros, resize, release};
   chips_use_allocator(&allocator);
-  for (int dot = 0; dot < DOT_COUNT - 1; dot++) links[dot] = (chips_Link){.a = dot, .b = dot + 1};
+  add_row(DOT_COUNT, 0);
+  add_drain(0);
+  drawing.piles[1] = 3;
+  drawing.piles[2] = 2;
 
   for (Call call = 0; call < CALL_COUNT; call++) {
     long with_heap = 0, without_heap = 0;

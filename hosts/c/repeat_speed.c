@@ -10,9 +10,9 @@ static void fire_wave(chips_Game *game) {
 
 static void test_pile_on_the_grid(int dot, int wave_count) {
   clear_drawing();
-  add_grid(101);
+  add_drained_grid(101);
   drawing.piles[dot] = 20000;
-  chips_Game game = begin_game();
+  chips_Game game = begin_drawn_game();
 
   start_timer(10, "Watching the pile on dot", dot);
   while (!chips_Game_is_settled(&game)) {
@@ -36,7 +36,7 @@ static void test_rings(void) {
     drawing.piles[first + 1] = 0;
   }
 
-  chips_Game game = begin_game();
+  chips_Game game = begin_drawn_game();
   start_timer(1, "Finding a repeat after wave", PERIOD);
   for (int wave = 1; wave <= PERIOD; wave++) {
     fire_wave(&game);
@@ -72,7 +72,7 @@ static void test_drawn_game(int number) {
   }
 
   add_dots(between(0, 200), between(0, 3));
-  chips_Game game = begin_game();
+  chips_Game game = begin_drawn_game();
   start_timer(3, "Watching drawn game", number);
   for (int step = 0; step < 100000; step++) {
     take_a_step(&game);

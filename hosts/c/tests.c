@@ -7,9 +7,7 @@ static const chips_LinkSlice triangle = {
   (const chips_Link[]){{.a = 0, .b = 1}, {.a = 1, .b = 2}, {.a = 2, .b = 0}}, 3};
 
 static chips_Game triangle_game(chips_IntSlice piles, chips_IntSlice drains) {
-  chips_GameOrBadInput made = chips_Game_new(piles, triangle, drains);
-  EXPECT(made.kind == chips_GameOrBadInput_ok);
-  return made.ok;
+  return begin_game(piles, triangle, drains);
 }
 
 static void test_bad_input(void) {
@@ -35,8 +33,6 @@ static void test_reading_the_drawing(void) {
   chips_drop_IntList(&drains);
   chips_drop_Game(&game);
 }
-
-static bool is_ok(chips_NothingOrBadChange changed) { return changed.kind == chips_NothingOrBadChange_ok; }
 
 static void test_changing_the_drawing(void) {
   chips_Game game = triangle_game(INTS(0, 2, 1), no_drains);
@@ -150,11 +146,9 @@ static void test_forecast_of_a_huge_pile(void) {
   chips_drop_Game(&game);
 
   // The triangle's first two links make a row, which drains at one end.
-  chips_GameOrBadInput made =
-    chips_Game_new(INTS(INT64_MAX, 0, 0), (chips_LinkSlice){triangle.data, 2}, INTS(2));
-  EXPECT(made.kind == chips_GameOrBadInput_ok);
-  EXPECT(chips_Game_forecast(&made.ok).kind == chips_ForecastOrOverflow_failed);
-  chips_drop_Game(&made.ok);
+  game = begin_game(INTS(INT64_MAX, 0, 0), (chips_LinkSlice){triangle.data, 2}, INTS(2));
+  EXPECT(chips_Game_forecast(&game).kind == chips_ForecastOrOverflow_failed);
+  chips_drop_Game(&game);
 }
 
 static void test_comparison(void) {

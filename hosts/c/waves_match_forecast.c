@@ -1,42 +1,22 @@
 // Topples a tall pile in the middle of a grid with drains around its edge, which is far more than
 // children would draw. The waves and the forecast fire in different orders, and have to agree.
-#include <stdio.h>
-#include <time.h>
-#include "chips.h"
-#include "expect.h"
+#include "drawing.h"
+#include "timer.h"
 
-enum { SIDE = 101, DOT_COUNT = SIDE * SIDE, MIDDLE = DOT_COUNT / 2, COUNTERS = 20000 };
-
-static chips_Game grid_game(void) {
-  static int64_t piles[DOT_COUNT], drains[4 * SIDE];
-  static chips_Link links[2 * DOT_COUNT];
-  size_t link_count = 0, drain_count = 0;
-  for (int dot = 0; dot < DOT_COUNT; dot++) {
-    int x = dot % SIDE, y = dot / SIDE;
-    if (x > 0) links[link_count++] = (chips_Link){.a = dot, .b = dot - 1};
-    if (y > 0) links[link_count++] = (chips_Link){.a = dot, .b = dot - SIDE};
-    if (x == 0 || y == 0 || x == SIDE - 1 || y == SIDE - 1) drains[drain_count++] = dot;
-  }
-
-  piles[MIDDLE] = COUNTERS;
-  chips_GameOrBadInput made = chips_Game_new(
-    (chips_IntSlice){piles, DOT_COUNT}, (chips_LinkSlice){links, link_count},
-    (chips_IntSlice){drains, drain_count});
-  EXPECT(made.kind == chips_GameOrBadInput_ok);
-  return made.ok;
-}
-
-static double seconds_since(clock_t start) { return (double)(clock() - start) / CLOCKS_PER_SEC; }
+enum { SIDE = 101, MIDDLE = SIDE * SIDE / 2, COUNTERS = 20000 };
 
 int main(void) {
-  chips_Game game = grid_game();
-  clock_t start = clock();
+  add_drained_grid(SIDE);
+  drawing.piles[MIDDLE] = COUNTERS;
+  chips_Game game = begin_drawn_game();
+
+  double start = seconds_used();
   chips_ForecastOrOverflow forecast = chips_Game_forecast(&game);
   EXPECT(forecast.kind == chips_ForecastOrOverflow_ok && forecast.ok.kind == chips_Forecast_settles);
-  printf("The forecast took %.2f s.\n", seconds_since(start));
+  printf("The forecast took %.2f s.\n", seconds_used() - start);
 
   // Each wave has a copy of the piles, so a long avalanche is best taken in pieces.
-  start = clock();
+  start = seconds_used();
   size_t wave_count = 0;
   while (!chips_Game_is_settled(&game)) {
     chips_Avalanche avalanche = chips_Game_run_avalanche(&game, 200);
@@ -45,7 +25,7 @@ int main(void) {
     chips_drop_Avalanche(&avalanche);
   }
 
-  printf("%zu waves took %.2f s.\n", wave_count, seconds_since(start));
+  printf("%zu waves took %.2f s.\n", wave_count, seconds_used() - start);
   EXPECT(are_equal(chips_Game_piles(&game), SLICE(forecast.ok.settles.piles)));
   EXPECT(are_equal(chips_Game_firings(&game), SLICE(forecast.ok.settles.firings)));
 
