@@ -1,16 +1,9 @@
 // Draws big tables a move at a time, and checks the time and the memory that it takes.
+#include "allocator.h"
 #include "costs.h"
 #include "drawing.h"
 #include "random.h"
 #include "timer.h"
-
-// ---- An allocator that can be switched off ----
-
-static bool has_memory = true;
-
-static void *allocate(size_t size) { return has_memory ? malloc(size) : NULL; }
-static void *allocate_zeros(size_t size) { return has_memory ? calloc(1, size) : NULL; }
-static void *resize(void *block, size_t size) { return has_memory ? realloc(block, size) : NULL; }
 
 static chips_Outcome outcome_of(const chips_Game *game) {
   chips_ForecastOrOverflow forecast = chips_Game_forecast(game);
@@ -46,9 +39,9 @@ static void draw_the_grid(void) {
   chips_drop_Outcome(&expected);
   chips_drop_Game(&given);
 
-  has_memory = false;
+  allocations_left = 0;
   while (chips_Game_undo(&game)) {}
-  has_memory = true;
+  allocations_left = NO_LIMIT;
   EXPECT(chips_Game_piles(&game).size == 0 && chips_Game_links(&game).size == 0);
   chips_drop_Game(&game);
 }
@@ -71,9 +64,9 @@ static size_t take_a_step(chips_Game *game) {
   } else if (choice < 85) {
     EXPECT(is_ok(chips_Game_set_drain(game, between(0, last), between(0, 1))));
   } else if (choice < 90) {
-    has_memory = false;
+    allocations_left = 0;
     chips_Game_undo(game);
-    has_memory = true;
+    allocations_left = NO_LIMIT;
     return 0;
   } else {
     EXPECT(chips_Game_add(game, between(0, last), 1).kind == chips_NothingOrBadInput_ok);
@@ -106,8 +99,7 @@ static void test_drawn_game(void) {
 }
 
 int main(void) {
-  static const chips_Allocator allocator = {allocate, allocate_zeros, resize, free};
-  chips_use_allocator(&allocator);
+  use_test_allocator(WITHOUT_BLOCK_LIST);
   for (int count = 0; count < 20; count++) test_drawn_game();
   test_the_grid();
 }

@@ -3,43 +3,8 @@
 #include <sys/resource.h>
 #include <sys/wait.h>
 #include <unistd.h>
+#include "allocator.h"
 #include "drawing.h"
-
-// ---- An allocator that runs dry when it's told to ----
-
-enum { NO_LIMIT = -1, MOST_BLOCKS = 4096 };
-static long allocations_left = NO_LIMIT;
-static void *blocks[MOST_BLOCKS];
-static size_t block_count;
-
-static size_t find_block(void *block) {
-  size_t at = 0;
-  while (at < block_count && blocks[at] != block) at++;
-  EXPECT(at < block_count);
-  return at;
-}
-
-static void *resize(void *block, size_t size) {
-  if (allocations_left == 0) return NULL;
-  if (allocations_left > 0) allocations_left--;
-  size_t at = block ? find_block(block) : block_count++;
-  EXPECT(at < MOST_BLOCKS);
-  return blocks[at] = realloc(block, size);
-}
-
-static void *allocate(size_t size) { return resize(NULL, size); }
-
-static void *allocate_zeros(size_t size) {
-  void *block = allocate(size);
-  return block ? memset(block, 0, size) : NULL;
-}
-
-static void release(void *block) {
-  if (!block) return;
-  size_t at = find_block(block);
-  blocks[at] = blocks[--block_count];
-  free(block);
-}
 
 // ---- A game, and the calls to try on it ----
 
@@ -156,7 +121,7 @@ static bool test_without_heap(Call call, long allocations) {
   }
 
   if (status == chips_RETURNED) EXPECT(block_count == 0);
-  while (block_count > 0) release(blocks[0]);
+  release_leaked_blocks();
   return status == chips_RETURNED;
 }
 
@@ -198,7 +163,7 @@ static bool test_undo_after_question(Call call, long allocations) {
   while (chips_Game_move_count(&game) > 1) EXPECT(chips_Game_undo(&game));
   allocations_left = NO_LIMIT;
   finish(&game);
-  while (block_count > 0) release(blocks[0]);
+  release_leaked_blocks();
   return status == chips_RETURNED;
 }
 
@@ -217,8 +182,7 @@ static void test_without_try(void) {
 }
 
 int main(void) {
-  static const chips_Allocator allocator = {allocate, allocate_zeros, resize, release};
-  chips_use_allocator(&allocator);
+  use_test_allocator(WITH_BLOCK_LIST);
   add_row(DOT_COUNT, 0);
   add_drain(0);
   drawing.piles[1] = 3;
