@@ -1,4 +1,8 @@
 // Runs each call out of memory at each of its allocations, and checks what README.md says is left.
+//
+// Build it, and chips_rt.c, with -Dchips_WITHOUT_SPANS or with -fsanitize=address, as test/hosts.sh
+// does. Otherwise a heap cuts small blocks from spans that it already has, and the allocator never
+// gets the chance to refuse them.
 #include <signal.h>
 #include <sys/resource.h>
 #include <sys/wait.h>
@@ -192,7 +196,12 @@ int main(void) {
     long with_heap = 0, without_heap = 0;
     while (!test_with_heap(call, with_heap)) with_heap++;
     while (!test_without_heap(call, without_heap)) without_heap++;
-    EXPECT(with_heap > 0 && without_heap > 0);
+    EXPECT(without_heap > 0);
+    if (with_heap == 0) {
+      fprintf(stderr, "Call %d asked for no memory in a heap. This test has to be built with\n"
+                      "-Dchips_WITHOUT_SPANS or -fsanitize=address.\n", (int)call);
+      return 1;
+    }
   }
 
   for (Call call = READY_DOTS; call < ADD; call++) {
