@@ -81,7 +81,7 @@ static void make(Call call, chips_Game *game) {
   }
 }
 
-// ---- The tests. Three of them return whether the call had enough memory. ----
+// ---- The tests. Four of them return whether the call had enough memory. ----
 
 // With a heap, the game is lost and its memory is freed. A game in another heap carries on.
 static bool test_with_heap(Call call, long allocations) {
@@ -171,6 +171,30 @@ static bool test_undo_after_question(Call call, long allocations) {
   return status == chips_RETURNED;
 }
 
+// The same goes for erasures and drags.
+static bool test_undo_of_erasures_after_forecast(long allocations) {
+  static const chips_Link row[] = {{.a = 0, .b = 1}, {.a = 1, .b = 2}, {.a = 2, .b = 3}};
+  static chips_Game game;
+  game = begin_game(INTS(0, 3, 0, 0), (chips_LinkSlice){row, 3}, INTS(0));
+  EXPECT(is_ok(chips_Game_erase_link(&game, 2, 3)) && is_ok(chips_Game_erase_dot(&game, 3)));
+  EXPECT(chips_Game_drag(&game, 1, 2, 1).kind == chips_NothingOrBadDrag_ok);
+
+  allocations_left = allocations;
+  chips_TryStatus status = chips_TRY(NULL, make(FORECAST, &game));
+  EXPECT(status == chips_RETURNED || status == chips_OUT_OF_MEMORY);
+  allocations_left = 0;
+  for (int count = 0; count < 3; count++) EXPECT(chips_Game_undo(&game));
+  allocations_left = NO_LIMIT;
+
+  chips_IntList drains = chips_Game_drains(&game);
+  EXPECT(HOLDS(chips_Game_piles(&game), 0, 3, 0, 0) && HOLDS(chips_Game_firings(&game), 0, 0, 0, 0));
+  EXPECT(has_links(&game, row, 3) && HOLDS(drains, 0) && chips_Game_move_count(&game) == 0);
+  chips_drop_IntList(&drains);
+  chips_drop_Game(&game);
+  release_leaked_blocks();
+  return status == chips_RETURNED;
+}
+
 static void test_without_try(void) {
   pid_t child = fork();
   if (child == 0) {
@@ -207,6 +231,10 @@ int main(void) {
   for (Call call = READY_DOTS; call < ADD; call++) {
     for (long allocations = 0; !test_undo_after_question(call, allocations); allocations++) {}
   }
+
+  long for_forecast = 0;
+  while (!test_undo_of_erasures_after_forecast(for_forecast)) for_forecast++;
+  EXPECT(for_forecast > 0);
 
   test_heap_limit();
   test_undo_of_changes();
