@@ -20,7 +20,7 @@ None.
 - A dot with no links never fires, and keeps its counters.
 - A link from a dot to itself is one link. It asks for one counter, which comes straight back.
 - Two links between the same dots count as two, and each carries a counter.
-- Counters that are put on a drain are swallowed at once. Naming a drain twice is the same as naming it once.
+- Counters that are added or dragged to a drain are swallowed at once. Naming a drain twice is the same as naming it once.
 - A call that did nothing isn't a move, such as a wave in a settled game, or asking for a dot to be what it already is.
 - There's no redo.
 - Nothing repeats across added counters, even if the drains have swallowed as many as were added.

@@ -1,21 +1,18 @@
 # Toppling Piles of Chips
-A library that plays chip-firing games for a C program. Children put counters on dots, and a dot that holds a counter for each of its links can *fire*, sending one along each. Drains swallow counters. Your program keeps the drawing and the mouse, and passes in the network, which can change in the middle of a game.
+This library plays chip-firing games for a math circle. Children put counters on dots that are joined by links. A dot that holds a counter for each of its links can *fire*, which sends one along each. Some dots are *drains*, which swallow counters.
 
-## Build it, and run the demo
-```sh
-stet release chips.stet --lib c -o out
-cc -O2 -iquote out hosts/c/demo.c out/chips_rt.c out/libchips.a -pthread -o out/demo
-out/demo
-```
-The [demo](hosts/c/demo.c) shows an avalanche, an undo, two children's orders and a game that never ends, which it stops with a drain and then sets going again by undo. It prints [this](hosts/c/demo.txt).
+The leader's C program looks after the screen and the mouse. The library makes and undoes the moves, shows avalanches wave by wave, and says whether a game will settle or go on forever.
 
-## Call it
+Before you play a big game, read [what it costs](#costs-and-warnings) and [what's left if memory runs out](#if-memory-runs-out).
+
+## Play a game from C
+Save this program as first_game.c, beside this README.
 ```c
 #include <stdio.h>
 #include "chips.h"
 
 int main(void) {
-  // A triangle of dots 0, 1 and 2, where dot 2 is a drain.
+  // Dots 0, 1 and 2 make a triangle, and dot 2 is a drain.
   int64_t piles[] = {2, 1, 0}, drains[] = {2};
   chips_Link links[] = {{.a = 0, .b = 1}, {.a = 1, .b = 2}, {.a = 2, .b = 0}};
   chips_GameOrBadInput made = chips_Game_new(
@@ -25,105 +22,110 @@ int main(void) {
   chips_Avalanche avalanche = chips_Game_run_avalanche(&made.ok, 100);
   for (size_t at = 0; at < avalanche.waves.size; at++) {
     const int64_t *now = avalanche.waves.data[at].piles.data;
-    printf("%d %d %d\n", (int)now[0], (int)now[1], (int)now[2]);  // 0 2 1, and then 1 0 2
+    printf("%d %d %d\n", (int)now[0], (int)now[1], (int)now[2]);
   }
 
   chips_drop_Avalanche(&avalanche);
   chips_drop_Game(&made.ok);
 }
 ```
-Dots are numbered from 0, and a drain's pile is what it has swallowed. Each name below begins with `chips_Game_`, and out/chips.h has the details.
+These commands build the library and the program, and run it.
+```sh
+stet release chips.stet --lib c -o out
+cc -O2 -iquote out first_game.c out/chips_rt.c out/libchips.a -pthread -o out/first_game
+out/first_game
+```
+It prints the piles after each wave. A drain's pile is what it has swallowed.
+```text
+0 2 1
+1 0 2
+```
+For a longer example, build [hosts/c/demo.c](hosts/c/demo.c) in the same way. It prints [a short session](hosts/c/demo.txt).
+
+### The calls
+Each name begins with `chips_Game_`. You'll find the details in out/chips.h, and the finer rules in [NOTES.md](NOTES.md).
 
 | Call | What it does |
 |-|-|
-| `new(piles, links, drains)` | Begins a game. |
-| `add(dot, count)` | Puts counters on a dot. |
-| `drag(from, to, count)` | Drags counters from one dot to any other, or says why it can't. |
-| `fire(dot)` | Fires one dot, or says why it can't. |
-| `fire_wave()` | Fires all the dots that are ready, once each, and returns them. |
-| `run_avalanche(max_waves)` | Fires waves until the game settles or repeats, or the limit is reached. It returns each wave's dots and piles, the firing counts, and why it stopped. |
-| `add_dot()` | Adds a dot, and returns its number. |
-| `erase_dot(dot)` | Erases a dot with its links, unless it holds counters. Each higher dot's number goes down by one. |
-| `draw_link(a, b)`, `erase_link(a, b)` | Draws a link, or erases the latest one between two dots. |
-| `set_drain(dot, is_drain)` | Makes a dot a drain, or an ordinary dot again. Its pile stays. |
-| `undo()`, `move_count()` | Takes back one of the moves above, from `add` on, and says how many there are to take back. |
-| `piles()`, `firings()`, `links()`, `drains()`, `ready_dots()`, `is_settled()` | Say what to draw. |
-| `repeats()` | Says how many moves ago the piles were last the same, if ever. It doesn't look at the piles in the middle of an avalanche, or from before the last drag or change to the drawing. |
-| `forecast()` | Says whether the game settles, and with which piles and counts, or goes on forever. It doesn't have to wait for a repeat. |
-| `compare(first, second)` | Plays two orders from the current position, and returns each one's piles, counts and first mistake, and whether they agree. It makes no move. |
+| `new(piles, links, drains)` | It begins a game, with dots numbered from 0. |
+| `add(dot, count)` | It puts counters on a dot. |
+| `fire(dot)`, `fire_wave()` | They fire one dot, or each ready dot once. |
+| `run_avalanche(max_waves)` | It fires waves until the game settles, repeats or reaches the limit. It returns the waves, the firing counts and why it stopped. |
+| `drag(from, to, count)` | It drags counters to any other dot, linked or not. Nothing can be dragged off a drain. |
+| `add_dot()`, `erase_dot(dot)` | They add a dot, or erase an empty one with its links. Each higher dot's number then goes down by one. |
+| `draw_link(a, b)`, `erase_link(a, b)` | They draw a link, or erase the latest one between two dots. |
+| `set_drain(dot, is_drain)` | It makes a dot a drain, or an ordinary dot again. |
+| `undo()`, `move_count()` | They take back a move, and say how many there are. Each call from `add` to `set_drain` is one move, even a whole avalanche. |
+| `piles()`, `firings()`, `links()`, `drains()`, `ready_dots()`, `is_settled()` | They tell you what to draw. |
+| `repeats()` | It says how many moves ago the piles were last the same, if ever. It skips the piles in the middle of an avalanche. |
+| `forecast()` | It says whether the game goes on forever, or else with which piles and counts it settles. The counts include the firings so far. |
+| `compare(first, second)` | It tries two children's orders from here, without making a move. It returns each one's piles, counts and first mistake, and whether they agree. |
 
-`piles`, `firings` and `links` lend you their lists until the next move or undo, or until the game is freed or lost. They last through a call that's refused or does nothing. Free any other result that holds a list with its `chips_drop_` function. Use a game on one thread at a time.
+The calls from `add_dot` to `set_drain` are *changes* to the drawing. Drags and changes fire nothing, and firing counts carry on through them.
 
-Bad dots and counts come back as failures. Counters, and each dot's firings, can number up to 2^63 - 1.
+A call that's refused says why. A change is refused as `no_such_dot`, `no_such_link` or `holds_counters`. A drag is refused for the first that fits of `no_such_dot`, `negative_count`, `drain` and `short_by`. A game can have up to 2^63 - 1 counters.
 
-### Dragging counters
-A drag is one move, and fires nothing. The two dots needn't be linked, and firing counts carry on through it. A drain swallows what's dragged onto it, and nothing can be dragged off one. A drag that's refused gives a `chips_BadDrag`, which is the first that fits of `no_such_dot`, `negative_count`, `drain` and `short_by`. If none fits, dragging no counters, or from a dot to itself, succeeds and isn't a move.
-
-A drag keeps at most 300 bytes for undo, however large the drawing is.
-
-### Changing the drawing
-Each change is one move, and fires nothing. Piles and firing counts carry on through it. A change that's refused gives a `chips_BadChange`, which is `no_such_dot`, `no_such_link` or `holds_counters`. [NOTES.md](NOTES.md) has the finer points.
-
-Adding a dot, drawing a link or setting a drain keeps at most 300 bytes for undo, however large the drawing is. A drawing that grows also takes spare room, of up to about 100 bytes a dot and 50 bytes a link in all. Drawing a 101 by 101 grid in 30,801 moves took 1 ms and 3 MB.
-
-Each erasure keeps a whole copy of the drawing, until it's undone or the game is freed. That costs up to about 120 bytes a dot and 64 bytes a link, and a few hundred bytes besides. Undo itself never needs memory.
-
-| 400 dots | One erasure | A thousand erasures |
-|-|-|-|
-| In a grid, with 760 links | 0.03 ms and 50 to 70 KB | 50 to 70 MB |
-| Each joined to every other, with 79,800 links | 1 ms and 3 to 4 MB | 3 to 4 GB |
-
-### Long games
-Each move that isn't a drag or a change keeps 16 bytes a dot for undo, and at most 300 bytes besides, and that history can't be trimmed. Each wave takes about as much while an avalanche runs. So take a long avalanche a few hundred waves at a time. Even a small drawing needs that limit: seven rings with 60 dots in all can go a million waves, and use over 1 GB, before they repeat.
-
-An avalanche only looks for repeats among its own waves, so with a cycle that's longer than `max_waves`, every call ends as `unfinished`. Ask `repeats` between the calls, which finds the cycle in the end, or ask `forecast` first, which doesn't wait for it.
-
-`repeats` takes about as long as a move, or less, however long the game is and wherever its counters are. Taking those seven rings 256 waves at a time took 34 s to find a repeat, of which the 255,255 questions took 0.3 s.
-
-20,000 counters in the middle of a 101 by 101 grid take 17,124 waves, which ran in about 2 s and 50 MB, 200 at a time. With a move for each wave, and `repeats` after each, they take about 3 s and 2.8 GB.
-
-### How long a forecast takes
-If a connected piece has links, no drain, and more counters than its dots can hold at rest, the forecast says `forever` at once, whatever else is in the drawing. Otherwise it plays the game, and its time goes by how many firings that takes, however the dots are numbered. The grid above was forecast in 0.1 s.
-
-**Even a few hundred dots can take minutes,** if counters have far to go, since a forecast has no limit on its work and can't be interrupted. Join dots 0 to 199 each to every other, and put 199 to 399 in a row, with a drain at 399. With 100,000 counters on dot 0, the forecast took about two minutes. A million counters in a row of 1,000 dots with a drain at one end took 14 s.
-
-### If memory runs out
-That aborts the process, unless the call is inside `chips_TRY(heap, call)`, which then gives `chips_OUT_OF_MEMORY`. Your program survives, but the game may not, so keep your own copy of the drawing and the piles if you'd want to begin again from them.
-
-| The heap | What's left |
-|-|-|
-| A `chips_Heap` that you use for all of that game's calls, including `new` and the drops | Whichever call it was, even a change to the drawing, the game is lost, with its drawing, its undo history, its lent lists and every result that you hadn't freed. Their memory has been freed, so don't read or drop them. Later calls with that heap give `chips_HEAP_LOST`, until you zero it for a new game. Games in other heaps carry on. |
-| `NULL` | After `add`, `drag`, `fire`, `fire_wave`, `run_avalanche` or a change to the drawing, the game is lost, so don't use or drop it. After `new`, `drains`, `ready_dots`, `forecast` or `compare`, it's as it was. Either way, some memory leaks. |
+`piles`, `firings` and `links` lend you their lists until the next move or undo, or until the game is freed or lost. Free any other result that holds a list with its `chips_drop_` function. Use a game on one thread at a time.
 
 ## What's proved
-These hold for every network and every sequence of calls. Where one says how a game will end, it means if you only fire dots from here on, without adding or dragging counters or changing the drawing.
-- **Firing.** A dot can fire exactly when it isn't a drain, has a link, and holds a counter for each of its links. It then sends one along each. A wave fires just the dots that were ready.
-- **Conservation.** No pile is negative, and the piles, with what the drains have swallowed, add up to what was put down.
+These rules hold for every drawing and every sequence of calls. Where one says how a game will end, it supposes that you only fire dots from here on.
+- **Firing follows the rule.** A dot can fire exactly when it isn't a drain, has a link, and holds a counter for each of its links. It then sends one along each. A wave fires just the dots that were ready.
+- **Counters are conserved.** No pile is negative, and the piles, drains included, add up to what was put down.
 - **Order doesn't matter.** If one order settles a game, no legal order fires any dot more often, and each one that settles it has the same piles and firing counts.
 - **Endless means endless.** If the library reports a repeat or forecasts `forever`, no order settles the game. If it forecasts an outcome, every order ends there.
-- **Repeats.** `repeats` finds the latest move that began with the piles as they are now, looking back as far as the last drag or change. If it finds none, the game may still be endless.
-- **A forecast gives an answer** on any drawing of up to two billion dots and two billion links. An endless game is forecast as `forever`, however many counters it has. The one failure, `too_many_firings`, means that the game settles, but only after some dot has fired more than 2^63 - 1 times. To rule that out, multiply the number of dots by the number of counters, swallowed ones included, and add the highest firing count at the last drag or change. If that's at most 2^63 - 1, the forecast can't fail.
-- **Drags.** One pile goes down by the number dragged, and the other goes up by it. Every other pile, the total, the firing counts and the drawing stay as they are. A drag that isn't refused is one move, unless it's of no counters or from a dot to itself, and then it changes nothing.
-- **Changes.** Each does just what was asked to the links, their order, the drains and the numbering. Every remaining dot keeps its pile and its firing count, a new dot has neither, and only an empty dot is erased. `drains` lists just the drains, in increasing order.
-- **A changed game plays as a new one would.** All of these rules go by the drawing as it is now. Just after a drag or a change, the forecast is that of a new game with the same drawing and piles, but with the earlier firings added to its counts. The one exception is where either fails as `too_many_firings`.
-- **Undo** restores the drawing, the numbering, the piles, the counts and what can be undone next, as they were before the last move, and never allocates memory. A move that's refused changes nothing. `move_count` goes up by one with each move, and down by one with each undo.
-- **Reasons are true.** `fire` and a comparison give the one reason that fits a dot, and `short_by` is exactly what it lacks. `new`, `add` and the changes accept all valid input, and otherwise name something that's really wrong. A change names a number that isn't a dot before any other reason. A drag is refused only if one of its four reasons fits, and then for the first, with the right number.
-- **Reports are true.** An avalanche's waves follow from each other by the rules, and its counts and its ending match them. It stops as soon as it comes back to piles that it has had in that same call. A comparison plays each order exactly as far as it's legal, and its piles, counts and agreement match that.
-- **Every call ends,** with no index out of range and no sum overflowing. Each firing checks that the dot's count stays within 2^63 - 1. A move that took it further would panic, which ends your program unless the call is inside `chips_TRY`. There's no other panic.
+- **The latest repeat is found.** `repeats` looks back as far as the last drag or change for a move that began with these piles. If it finds none, the game may still be endless.
+- **A forecast recognizes every endless game** of up to two billion dots and two billion links. Its one failure there, `too_many_firings`, means that the game settles, but only after some dot has fired more than 2^63 - 1 times. To rule that out, multiply the number of dots by the number of counters, swallowed ones included, and add the highest firing count at the last drag or change. If that's at most 2^63 - 1, the forecast can't fail.
+- **A drag moves just the counters that it names.** The other piles, the firing counts and the drawing stay as they are. Dragging no counters, or from a dot to itself, changes nothing and isn't a move.
+- **A change does just what was asked** to the links, their order, the drains and the numbering. Every remaining dot keeps its pile and its firing count, and a new dot has neither. `drains` lists just the drains, in increasing order.
+- **A game plays on from a drag or a change as a new one would.** Its forecast is the new game's with the earlier firings added, unless either fails as `too_many_firings`.
+- **Undo takes back the last move exactly.** It restores the drawing, the numbering, the piles, the counts and what can be undone next, and never allocates memory. A move that's refused changes nothing, and `move_count` follows each move and undo.
+- **Reasons are true.** A valid call is accepted, and any other is told something that's really wrong, with the right number. A change names a number that isn't a dot before any other reason.
+- **Reports are true.** An avalanche's waves, counts and ending follow the rules, and it stops as soon as it comes back to piles that it has had. A comparison plays each order exactly as far as it's legal, and reports what comes of that.
+- **Every call ends,** with no index out of range and no overflow. The only panic is for a move that takes a dot past 2^63 - 1 firings. It ends your program unless the call is inside `chips_TRY`.
 
-The proofs are about the Stet source, and stop at the C interface. They suppose that there's enough memory, and don't say how long a call takes.
+The proofs are about the Stet source. They stop at the C interface, suppose that there's enough memory, and say nothing about time.
 
 ## What's only tested
-- How fast `forecast` is. The tests give it piles of up to 2^63 - 1 on small drawings, and 20,000 counters on a large one. hosts/c/forecast_speed.c allows a second each for crowded pieces and long avalanches, drawn at random and numbered in several ways.
-- How fast `repeats` is, which hosts/c/repeat_speed.c asks after each move of some long games. The seven rings were timed by hand.
-- The time and memory that changes take. hosts/c/drawing_costs.c draws the 101 by 101 grid, and weighs changes to drawings that are made at random. hosts/c/erasing_costs.c makes a thousand on the grid of 400 dots, with erasures among them, and the other drawing was measured by hand.
-- That a drag keeps little memory. hosts/c/dragging_costs.c compares 400 dots with no links and with 79,800.
-- That an avalanche taken in pieces comes to an end, if you ask `repeats` between them.
-- The C interface, which the programs in hosts/c and the sample above call. All but the three big ones in test/big_games.sh run under the address and undefined-behavior sanitizers. Those watch the C code and the blocks that the library allocates, but not the library's own reads and writes.
-- That the lent piles, firings and links last through refused calls, calls that do nothing and questions (hosts/c/lending.c).
-- What's left after memory runs out. hosts/c/memory.c fails each allocation of each call in turn on one small game, with a heap and without, and undoes a drag and each kind of change with no memory left, also after a question has run out of it.
+The C tests are in hosts/c. `stet test --scripts` runs them with the rest, and needs nearly 3 GB of memory.
+- tests.c calls the C interface, and lending.c checks that lent lists last through calls that aren't moves.
+- memory.c fails each allocation of each call on a small game, and checks what's left. It also undoes a drag and each kind of change with no memory, even after a forecast has run out of it.
+- forecast_speed.c and repeat_speed.c time forecasts and repeats on big games, and waves_match_forecast.c checks a big avalanche against its forecast.
+- drawing_costs.c, erasing_costs.c and dragging_costs.c check what changes and drags cost. The times below, and the figures for drawings that they don't build, were measured by hand.
+- model.tests plays generated games beside a plain model, and restarts.tests plays them beside a new game after each drag or change.
+- avalanche.tests checks that an avalanche taken in pieces comes to an end, if you ask `repeats` between them.
 
-Generated games also check the library against a plain model, in model.tests. They mix adds, drags, firings, waves, avalanches, changes, undos, forecasts and comparisons, with mistakes among them, and check `repeats` and the drawing after each. Others, in restarts.tests, play a game beside a new one after each change or drag.
+The C tests run under the sanitizers, except for the three in test/big_games.sh. The sanitizers don't see the library's own reads and writes.
+
+## Costs and warnings
+**Undo history can't be trimmed.** Each move keeps this much until it's undone or the game is freed.
+
+| Move | The most that it keeps |
+|-|-|
+| Adding counters or firing | 16 bytes a dot, and 300 bytes besides |
+| Dragging, adding a dot, drawing a link or setting a drain | 300 bytes, however large the drawing is |
+| Erasing a dot or a link | About 120 bytes a dot and 64 bytes a link, and a few hundred bytes besides |
+
+A drawing that grows also takes spare room, of up to about 100 bytes a dot and 50 bytes a link. Drawing a 101 by 101 grid a move at a time took 1 ms and 3 MB.
+
+**Erasures add up.** On a grid of 400 dots, each takes 0.03 ms and 50 to 70 KB. With those dots all joined, each takes 1 ms and 3 to 4 MB, so a thousand take 3 to 4 GB.
+
+**Take a long avalanche a few hundred waves at a time,** since each wave holds about 16 bytes a dot while it runs. Even seven rings with 60 dots in all can go a million waves, and use over 1 GB. On the 101 by 101 grid, 20,000 counters took 2 s and 50 MB at 200 waves a call, but 3 s and 2.8 GB with a move for each wave.
+
+**An avalanche can't see a cycle that's longer than `max_waves`,** and ends as `unfinished` every time. Ask `forecast` first, or ask `repeats` between the calls. `repeats` takes no longer than about a move, however long the game is and wherever its counters are. The seven rings took 34 s to repeat that way.
+
+**A forecast can take minutes, and can't be interrupted,** since it has no limit on its work. If any connected piece has links, no drain, and more counters than it can hold at rest, the answer is `forever` at once. Otherwise the time goes by the number of firings, however the dots are numbered. The grid took 0.1 s, and a million counters in a row of 1,000 dots with a drain took 14 s. It took two minutes for 100,000 counters to leave 200 dots that were all joined, along a row of 200 more that ended in a drain.
+
+## If memory runs out
+That aborts your program, unless the call is inside `chips_TRY(heap, call)`, which then gives `chips_OUT_OF_MEMORY`. The game may be lost even so. Keep your own copy of the drawing and the piles if you'd want to begin again from them.
+
+**If you use one `chips_Heap` for all of a game's calls,** including `new` and the drops, the game is lost, even if the call was only a question. Its memory is freed, with its lent lists and every result that you hadn't freed, so don't read or drop them. Later calls give `chips_HEAP_LOST` until you zero that heap for a new game. Games in other heaps carry on.
+
+**If the heap is `NULL`,** the game is lost after any call from `add` to `set_drain`, so don't use or drop it. After `new`, `drains`, `ready_dots`, `forecast` or `compare`, it's as it was. Either way, some memory leaks.
 
 ## Where things are
-chips.stet has the exports. network.stet holds the drawing and makes its changes, pieces.stet finds its connected pieces, and position.stet moves the counters and carries them through a change. For undo, history.stet keeps the earlier positions and finds repeats among them, and restarts.stet takes back drags and changes. avalanche.stet, forecast.stet and comparison.stet build on those. rules.stet states the rules for the proofs, lemmas.stet, tardos.stet and trapping.stet have the mathematics, and proved.stet has the laws about several calls. [NOTES.md](NOTES.md) has the choices made where the spec is silent.
+The code calls a move that adds counters or fires a *turn*, and a drag or a change a *restart*.
+- chips.stet has the exports.
+- network.stet holds the drawing, pieces.stet finds its connected pieces, and position.stet moves the counters.
+- moves.stet keeps the moves for undo, with history.stet for turns and restarts.stet for restarts.
+- avalanche.stet, comparison.stet and forecast.stet build on those. A forecast counts in crowding.stet, and plays in playout.stet.
+- rules.stet and forecast_rules.stet state the rules for the proofs. lemmas.stet, tardos.stet and trapping.stet have the mathematics, and proved.stet has the laws about several calls.
