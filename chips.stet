@@ -395,6 +395,7 @@ pub spec fn Game.is_same_as(self, other: Game) -> Bool {
     and @moves.are_same_as(other.moves)
 }
 
+// Every move is a turn or a restart, as moves.stet explains.
 pub spec fn Game.is_one_move_after(self, before: Game) -> Bool {
   @is_one_turn_after(before) or @is_one_restart_after(before)
 }

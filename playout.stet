@@ -23,8 +23,7 @@ pub fn play_out(network: Network, pieces: Pieces, start: Position, carried: [Int
   claim never panics
 
   // `has_whole_piece_fired` is slow, and its answer only changes when a dot fires for the first
-  // time since the last restart. So it's asked again only once fewer dots are unfired than last
-  // time.
+  // time since the last restart. So it's only asked again once fewer dots are unfired.
   var now = start, unfired_when_asked: Size? = none
 
   // The recent firing counts before the latest sweep, when no whole piece had fired.
