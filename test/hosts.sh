@@ -21,13 +21,13 @@ diff hosts/c/demo.txt dist/demo.txt
 
 # Callers copy the README's example, so it has to build and print what the README shows.
 readme_block() { sed -n "/^\`\`\`$1\$/,/^\`\`\`\$/{/^\`\`\`/!p;}" README.md; }
-mkdir -p dist/readme
+mkdir -p dist/readme/out
 readme_block c > dist/readme/first_game.c
 build dist/readme/first_game.c first_game
 dist/first_game > dist/first_game.txt
 readme_block text | diff - dist/first_game.txt
 
 # So do the README's own commands. The library that was built above stands in for their release.
-ln -sfn ../c dist/readme/out
+cp dist/c/chips* dist/c/libchips.a dist/readme/out
 readme_block sh | grep -v '^stet release ' | (cd dist/readme && sh -e) > dist/first_game.txt
 readme_block text | diff - dist/first_game.txt
